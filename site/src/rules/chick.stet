@@ -1,0 +1,106 @@
+// One chick's body and habits: how it grows, how it begs, and what it learns from begging.
+import ./calendar { ticks_per_day }
+import ./choice { Noise }
+import ./handbook
+
+// Begging spends energy, and resting brings it back.
+type Energy = Int where 0 <= it <= 500
+
+// How much louder than its hunger a chick has learned to beg.
+type Bluff = Int where 0 <= it <= 50
+
+// How much a chick raises its bluff each time that noise seems to have paid. One that's bolder than
+// `caution` drifts into bluffing, and one that's less bold stays nearly honest.
+pub type Boldness = Int where 1 <= it <= 9
+
+const caution = 4
+
+// To learn anything, a chick has to beg a little above or below its habit.
+const trial_noise = 8
+
+// Weights and food are in milligrams, and the age is in ticks.
+pub type Chick {
+  pub readonly age: Size,
+  pub readonly weight: Int,
+  pub readonly noise: Noise = 0,
+  pub readonly grubs: Int = 0,
+  pub readonly bluff: Bluff = 0,
+  undigested: Int = 0,
+  energy: Energy = 500,
+  boldness: Boldness,
+  is_trying_louder: Bool = false,
+  was_fed: Bool = false,
+}
+
+pub fn Chick.new(age: Size, boldness: Boldness) -> Chick {
+  Chick { age, weight: handbook.usual_milligrams(age), boldness }
+}
+
+pub fn Chick.condition(self) -> Int { handbook.condition(@weight, @age) }
+
+fn Chick.stomach_size(self) -> Int { 6000 + handbook.usual_milligrams(@age) / 20 }
+
+// True hunger, as the noise that an honest chick would make. It comes partly from an empty stomach,
+// and mostly from being underweight.
+pub fn Chick.hunger(self) -> Noise {
+  emptiness = 30 - 30 * @undigested / @stomach_size()
+  (emptiness + (108 - @condition()) * 2).clamp(0, 100)
+}
+
+// How hard the chick pushes toward the front. A full chick doesn't try, and a tired one can't.
+pub fn Chick.shove(self) -> Int { @weight / 1000 * min(@hunger() + @bluff, @loudest()) }
+
+fn Chick.loudest(self) -> Noise { @energy / 5 }
+
+// Begs a parent that has just landed.
+pub fn Chick.beg(edit self, is_trying_louder: Bool) {
+  claim @noise <= old @energy / 5
+  claim @energy == old @energy - 2 * @noise
+
+  trial = if is_trying_louder { trial_noise } else { -trial_noise }
+  @noise = (@hunger() + @bluff + trial).clamp(0, @loudest())
+  @energy -= 2 * @noise
+  @weight -= @weight * @noise / 40_000
+  @is_trying_louder = is_trying_louder
+  @was_fed = false
+}
+
+// A chick with its mouth full is much quieter, which gives the others a chance at the next grub.
+// Whatever its stomach can't hold passes through, and does it no good.
+pub fn Chick.swallow(edit self, food: Int) {
+  @grubs += 1
+  @undigested = min(@undigested + food, @stomach_size())
+  @noise = @noise * 2 / 5
+  @was_fed = true
+}
+
+// Once the parent has gone, a chick concludes that noise pays if it was fed for being louder, or
+// passed over for being quieter.
+pub fn Chick.learn(edit self) {
+  change = if @is_trying_louder == @was_fed { @boldness } else { -caution }
+  @bluff = (@bluff + change).clamp(0, 50)
+  @noise = 0
+}
+
+// Lives for one tick.
+pub fn Chick.grow(edit self) {
+  digested = min(@undigested, @appetite())
+  @undigested -= digested
+  @weight += digested - upkeep(@weight)
+  @energy = min(@energy + @recovery(), 500)
+  @age += 1
+}
+
+// Staying warm and alive burns an eighth of a chick's weight in a day.
+fn upkeep(weight: Int) -> Int { weight / (8 * ticks_per_day) }
+
+// The most that the chick can digest in a tick. The thinner it is, the faster it can catch up.
+fn Chick.appetite(self) -> Int {
+  usual = handbook.usual_milligrams(@age)
+  growth = handbook.usual_milligrams(@age + 1) - usual
+  catching_up = (usual * 106 / 100 - @weight) / (2 * ticks_per_day)
+  max(upkeep(@weight) + growth + catching_up, 0)
+}
+
+// A thin chick gets its breath back slowly, so the hungriest can end up the quietest.
+fn Chick.recovery(self) -> Size { ((@condition() - 70) / 2).clamp(2, 14) }
