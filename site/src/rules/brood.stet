@@ -1,0 +1,119 @@
+// The four chicks in their nest: who is where, and who gets each grub.
+import random { Rng }
+import ./chick { Boldness, Chick }
+import ./choice { Noise, Place }
+import ./names { Name }
+
+// A chick that's lifted to the front is wedged in well enough to stay for this many feedings.
+pub const wedged_feedings = 8
+
+// `order` goes from the front of the nest to the back.
+pub type Brood {
+  chicks: [Chick; 4],
+  pub readonly order: [Name; 4] = [:morwen, :jago, :tegen, :pip],
+  pub readonly wedged_for: Size = 0,
+}
+  // However they jostle, every chick keeps a place in the nest.
+  claim every name: Name { @order.has(name) }
+
+// One chick is born bold enough to become a real bluffer, and it can be any of them.
+pub fn Brood.new(edit rng: Rng) -> Brood {
+  var boldness: [Boldness; 4] = [2, 2, 3, 7]
+  rng.shuffle(edit boldness)
+  Brood {
+    chicks: [
+      Chick(Name.morwen.age_at(0), boldness[0]),
+      Chick(Name.jago.age_at(0), boldness[1]),
+      Chick(Name.tegen.age_at(0), boldness[2]),
+      Chick(Name.pip.age_at(0), boldness[3]),
+    ],
+  }
+}
+
+pub fn Brood.chick(self, name: Name) -> Chick { @chicks[Int(name)] }
+
+pub fn Brood.place_of(self, name: Name) -> Place {
+  @order.find(name) else panic("every chick has a place")
+}
+
+pub fn Brood.grubs_eaten(self) -> Int {
+  @chicks[0].grubs + @chicks[1].grubs + @chicks[2].grubs + @chicks[3].grubs
+}
+
+fn Brood.call_at(self, place: Place) -> Noise { @chick(@order[place]).noise }
+
+// All that a parent can tell about the nest.
+pub fn Brood.calls(self) -> [Noise; 4] { [@call_at(0), @call_at(1), @call_at(2), @call_at(3)] }
+
+// Gives one grub to the chick that the parent chooses, and returns who that was.
+pub fn Brood.feed(edit self, food: Int) -> Name {
+  claim result == old @order[choice.choose(old @calls())]
+  claim @chick(result).grubs == (old self).chick(result).grubs + 1
+  claim every other: Name { other == result or @chick(other) == (old self).chick(other) }
+  claim @grubs_eaten() == old @grubs_eaten() + 1
+
+  chosen = @order[choice.choose(@calls())]
+  @chicks[Int(chosen)].swallow(food)
+  chosen
+}
+
+// Two nests that look and sound the same get the same choice, however their hunger differs.
+pub proof fn hunger_is_hidden(one: Brood, other: Brood, food: Int) {
+  require one.order == other.order and one.calls() == other.calls()
+  claim who_is_fed(one, food) == who_is_fed(other, food)
+}
+
+spec fn who_is_fed(brood: Brood, food: Int) -> Name {
+  var fed = brood
+  fed.feed(food)
+}
+
+// A parent has landed, so the chicks push for the front and beg.
+pub fn Brood.clamor(edit self, edit rng: Rng) {
+  claim @grubs_eaten() == old @grubs_eaten()
+
+  @jostle(edit rng)
+  for edit chick in @chicks { chick.beg(is_trying_louder: rng.below(2) == 0) }
+}
+
+// Starting from the back, each chick tries to get past the one ahead of it.
+fn Brood.jostle(edit self, edit rng: Rng) {
+  claim @chicks == old @chicks
+  claim if old @wedged_for > 0 { @order[0] == old @order[0] }
+
+  @contest(3, edit rng)
+  @contest(2, edit rng)
+  if @wedged_for > 0 { @wedged_for -= 1 } else { @contest(1, edit rng) }
+}
+
+fn Brood.contest(edit self, place: Place, edit rng: Rng) {
+  require place > 0
+
+  challenge = @chick(@order[place]).shove() * rng.between(2, 4)
+  defense = @chick(@order[place - 1]).shove() * rng.between(2, 4)
+  if challenge > defense { @order.swap(place, place - 1) }
+}
+
+// Moves a chick to the front. The others stay in their order.
+pub fn Brood.lift_to_front(edit self, name: Name) {
+  claim @order[0] == name and @chicks == old @chicks
+
+  place = @place_of(name)
+  if place >= 3 { @order.swap(3, 2) }
+  if place >= 2 { @order.swap(2, 1) }
+  if place >= 1 { @order.swap(1, 0) }
+  @wedged_for = wedged_feedings
+}
+
+// The parent has given its last grub and gone.
+pub fn Brood.settle(edit self) {
+  claim @grubs_eaten() == old @grubs_eaten()
+
+  for edit chick in @chicks { chick.learn() }
+}
+
+pub fn Brood.grow(edit self) {
+  claim @grubs_eaten() == old @grubs_eaten()
+
+  for edit chick in @chicks { chick.grow() }
+}
