@@ -3,11 +3,17 @@ import random { Rng }
 import ./brood { Brood }
 import ./calendar { Tick, season_ticks }
 import ./clifftop { Clifftop, Patch }
+import ./names { Name }
+import ./notebook { Notebook }
 import ./parent { Parent }
+import ./rope { Rope, climb_ticks, visit_ticks }
 import ./weather { Weather }
 
 // The mother is 0, and the father is 1.
 type ParentIndex = Int where 0 <= it <= 1
+
+// All that the player can do. On leaving the nest, they may put one chick back at the front.
+pub type Move = toggle(Patch) | rope_down | leave_nest(Name?)
 
 pub type Season {
   pub readonly seed: Int,
@@ -16,6 +22,8 @@ pub type Season {
   pub readonly parents: [Parent; 2],
   pub readonly clifftop: Clifftop,
   pub readonly grubs_dug: Int,
+  pub readonly rope: Rope = :stowed,
+  pub readonly notebook: Notebook = Notebook(),
   rng: Rng,
 }
   // Every grub that has been dug up is still in a parent's beak, or has gone to exactly one chick.
@@ -38,15 +46,68 @@ pub fn Season.weather(self) -> Weather { weather.on_day(@seed, @day()) }
 pub fn Season.forecast(self) -> Weather { weather.on_day(@seed, @day() + 1) }
 pub fn Season.is_over(self) -> Bool { @now == season_ticks }
 
-pub fn Season.toggle_patch(edit self, patch: Patch) { @clifftop.toggle(patch) }
+// The clock stands still while the player is at the nest.
+pub fn Season.is_running(self) -> Bool { not @is_over() and @rope != :at_nest }
+
+// A visit has to be over before the young fly.
+pub fn Season.can_rope_down(self) -> Bool { @rope == :stowed and @now + visit_ticks < season_ticks }
+
+// A move that isn't possible just now does nothing.
+pub fn Season.play(edit self, move: Move) {
+  // No move feeds a chick, hurries a parent, writes down a weight or cuts a visit short.
+  claim every name: Name { @brood.chick(name) == (old self).brood.chick(name) }
+  claim @parents == old @parents and @notebook.visits == old @notebook.visits
+  claim @rope.ticks_until_clear() >= old @rope.ticks_until_clear()
+  claim if old @rope == :stowed and @rope != :stowed { @rope.ticks_until_clear() == visit_ticks }
+
+  match move {
+    :toggle(patch) => @clifftop.toggle(patch)
+    :rope_down => if @can_rope_down() { @rope = :descending(climb_ticks) }
+    :leave_nest(lifted) => if @rope == :at_nest {
+      if lifted is some(name) { @brood.lift_to_front(name) }
+      @rope = :climbing(climb_ticks)
+    }
+  }
+}
 
 pub fn Season.tick(edit self) {
-  if @is_over() { return }
+  // Weights are written down only on reaching the nest, and they're the chicks' true weights.
+  claim if old @rope != :at_nest and @rope == :at_nest {
+    @has_just_weighed(old @notebook)
+  } else {
+    @notebook.visits == old @notebook.visits
+  }
+
+  // While the rope is out, no chick is fed and the parents get no nearer to feeding one. It comes
+  // in by one tick at a time, so a visit puts the next feeding back by its whole length.
+  claim if old @rope != :stowed { @parents == old @parents and @grubs_dug == old @grubs_dug }
+  claim if old @rope != :stowed {
+    every name: Name {
+      @brood.chick(name).grubs == (old self).brood.chick(name).grubs
+    }
+  }
+
+  claim @rope.ticks_until_clear() >= old @rope.ticks_until_clear() - 1
+
+  if not @is_running() { return }
   @now += 1
   @brood.grow()
   @clifftop.rest()
-  @run_errand(0)
-  @run_errand(1)
+  if @rope == :stowed {
+    @run_errand(0)
+    @run_errand(1)
+  } else {
+    @rope = @rope.after_tick()
+    if @rope == :at_nest { @notebook.weigh(@brood, @now) }
+  }
+}
+
+// Whether the notebook is the earlier one, and then one visit that has the weights as they are now.
+spec fn Season.has_just_weighed(self, earlier: Notebook) -> Bool {
+  visit = @notebook.visits.last() else return false
+  @notebook.visits == earlier.visits + [visit]
+    and visit.at == @now
+    and every name: Name { visit.weighing(name).milligrams == @brood.chick(name).weight }
 }
 
 fn Season.run_errand(edit self, who: ParentIndex) {
@@ -62,6 +123,7 @@ fn Season.run_errand(edit self, who: ParentIndex) {
 fn Season.begin_feeding(edit self, who: ParentIndex) {
   @parents[who].step_up_to_nest()
   @brood.clamor(edit @rng)
+  @notebook.listen(@brood)
 }
 
 fn Season.hand_over_grub(edit self, who: ParentIndex) {

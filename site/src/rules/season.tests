@@ -15,7 +15,7 @@ test "the first beakful is handed out one grub at a time" {
 
 test "the parents take a patch each, and leave the closed ones alone" {
   var season = Season(1)
-  season.toggle_patch(:dunes)
+  season.play(:toggle(:dunes))
   season.pass(64)
   worn = Patch.all.filter(patch => season.clifftop.richness(patch) < 1000)
   expect worn == [:sheep_walk, :dunes]
@@ -23,7 +23,7 @@ test "the parents take a patch each, and leave the closed ones alone" {
 
 test "the parents never feed at the same time" (seed: Int, patch: Patch) {
   var season = Season(seed)
-  season.toggle_patch(patch)
+  season.play(:toggle(patch))
   for _ in 0..200 {
     season.tick()
     expect season.parents.count(parent => parent.stage == :feeding) <= 1
@@ -36,4 +36,45 @@ test "the season stops after 28 days" {
   expect not season.is_over()
   season.pass(5)
   expect season.is_over() and season.day() == 29
+}
+
+// Lets the season run until a chick is fed, leaving the nest at once if the player gets there.
+fn tick_of_next_grub(take season: Season) -> Int {
+  eaten = season.brood.grubs_eaten()
+  while season.brood.grubs_eaten() == eaten {
+    season.play(:leave_nest(none))
+    season.tick()
+  }
+
+  season.now
+}
+
+test "a visit delays the next grub by exactly three hours" (seed: Int, start: u8, patch: Patch) {
+  var season = Season(seed)
+  season.play(:toggle(patch))
+  season.pass(start)
+  undisturbed = tick_of_next_grub(season)
+  season.play(:rope_down)
+  expect tick_of_next_grub(season) == undisturbed + 3 * 4
+}
+
+test "the chicks are weighed once, on reaching the nest, where the clock stops" {
+  var season = Season(1)
+  season.play(:rope_down)
+  season.pass(5)
+  season.play(:rope_down)
+  season.play(:leave_nest(:pip))
+  expect season.notebook.visits.is_empty() and season.brood.order[0] != :pip
+
+  season.pass(50)
+  expect season.now == 6 and season.notebook.visits.map(visit => visit.at) == [6]
+  season.play(:leave_nest(:pip))
+  expect season.brood.order[0] == :pip
+}
+
+test "it's too late to rope down just before the young fly" {
+  var season = Season(1)
+  season.pass(28 * 64 - 12)
+  season.play(:rope_down)
+  expect season.rope == :stowed
 }
