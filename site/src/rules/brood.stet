@@ -36,6 +36,10 @@ pub fn Brood.place_of(self, name: Name) -> Place {
   @order.find(name) else panic("every chick has a place")
 }
 
+pub fn Brood.wedged(self) -> Name? {
+  if @wedged_for > 0 { @order[0] } else { none }
+}
+
 pub fn Brood.grubs_eaten(self) -> Int {
   @chicks[0].grubs + @chicks[1].grubs + @chicks[2].grubs + @chicks[3].grubs
 }
@@ -115,5 +119,6 @@ pub fn Brood.settle(edit self) {
 pub fn Brood.grow(edit self) {
   claim @grubs_eaten() == old @grubs_eaten()
 
-  for edit chick in @chicks { chick.grow() }
+  wedged = @wedged().map(name => Int(name))
+  for index, edit chick in @chicks { chick.grow(is_resting: wedged == index) }
 }

@@ -6,6 +6,9 @@ import ./handbook
 // Begging spends energy, and resting brings it back.
 type Energy = Int where 0 <= it <= 500
 
+const too_tired = 320
+const best_recovery = 14
+
 // How much louder than its hunger a chick has learned to beg.
 type Bluff = Int where 0 <= it <= 50
 
@@ -50,7 +53,11 @@ pub fn Chick.hunger(self) -> Noise {
 // How hard the chick pushes toward the front. A full chick doesn't try, and a tired one can't.
 pub fn Chick.shove(self) -> Int { @weight / 1000 * min(@hunger() + @bluff, @loudest()) }
 
-fn Chick.loudest(self) -> Noise { @energy / 5 }
+// A chick that's nearly spent can't lift its head at all, and sits out feedings until it has
+// rested.
+fn Chick.loudest(self) -> Noise {
+  if @energy < too_tired { 0 } else { @energy / 5 }
+}
 
 // Begs a parent that has just landed.
 pub fn Chick.beg(edit self, is_trying_louder: Bool) {
@@ -70,7 +77,7 @@ pub fn Chick.beg(edit self, is_trying_louder: Bool) {
 pub fn Chick.swallow(edit self, food: Int) {
   @grubs += 1
   @undigested = min(@undigested + food, @stomach_size())
-  @noise = @noise * 2 / 5
+  @noise /= 5
   @was_fed = true
 }
 
@@ -82,25 +89,28 @@ pub fn Chick.learn(edit self) {
   @noise = 0
 }
 
-// Lives for one tick.
-pub fn Chick.grow(edit self) {
+// Lives for one tick. A chick that's resting doesn't have to fight for its place.
+pub fn Chick.grow(edit self, is_resting: Bool = false) {
   digested = min(@undigested, @appetite())
   @undigested -= digested
-  @weight += digested - upkeep(@weight)
-  @energy = min(@energy + @recovery(), 500)
+  @weight += digested - @upkeep()
+  @energy = min(@energy + if is_resting { best_recovery } else { @recovery() }, 500)
   @age += 1
 }
 
-// Staying warm and alive burns an eighth of a chick's weight in a day.
-fn upkeep(weight: Int) -> Int { weight / (8 * ticks_per_day) }
+// Staying warm burns an eighth of a chick's weight in a day. A thin one lies still and burns less.
+fn Chick.upkeep(self) -> Int {
+  liveliness = (2 * @condition() - 100).clamp(20, 100)
+  @weight * liveliness / (100 * 8 * ticks_per_day)
+}
 
 // The most that the chick can digest in a tick. The thinner it is, the faster it can catch up.
 fn Chick.appetite(self) -> Int {
   usual = handbook.usual_milligrams(@age)
   growth = handbook.usual_milligrams(@age + 1) - usual
   catching_up = (usual * 106 / 100 - @weight) / (2 * ticks_per_day)
-  max(upkeep(@weight) + growth + catching_up, 0)
+  max(@upkeep() + growth + catching_up, 0)
 }
 
 // A thin chick gets its breath back slowly, so the hungriest can end up the quietest.
-fn Chick.recovery(self) -> Size { ((@condition() - 70) / 2).clamp(2, 14) }
+fn Chick.recovery(self) -> Size { (@condition() - 78).clamp(4, best_recovery) }

@@ -28,7 +28,7 @@ test "a starved chick is the hungriest, but too tired to ask or to push" {
 
   starved.beg(true)
   peckish.beg(true)
-  expect starved.noise < peckish.noise / 2
+  expect starved.noise == 0 and peckish.noise > 0
 }
 
 test "begging costs energy and weight" {
@@ -44,7 +44,7 @@ test "begging costs energy and weight" {
 test "a mouthful quiets a chick" {
   var chick = Chick { ..Chick(ten_days, 3), noise: 50 }
   chick.swallow(1000)
-  expect chick.noise == 20 and chick.grubs == 1
+  expect chick.noise == 10 and chick.grubs == 1
 }
 
 fn bluff_after(is_louder: Bool, is_fed: Bool) -> Int {
@@ -66,4 +66,12 @@ test "a bluffer begs above its hunger" {
   var chick = Chick { ..Chick(ten_days, 7), bluff: 40 }
   chick.beg(false)
   expect chick.noise == 46 + 40 - 8
+}
+
+test "a thin chick gets its breath back slowly, unless it can rest" {
+  var fighting = Chick { ..Chick(ten_days, 3), weight: 70_000, energy: 100 }
+  var resting = copy fighting
+  fighting.grow()
+  resting.grow(is_resting: true)
+  expect fighting.energy == 104 and resting.energy == 114
 }

@@ -29,6 +29,7 @@ pub const fully_rested = 1000
 // How much is left in a patch, in thousandths.
 pub type Richness = Int where 0 <= it <= fully_rested
 
+const worn_out = 350
 const wear_per_trip = 100
 const regrowth_per_tick = 3
 
@@ -57,11 +58,11 @@ pub fn Clifftop.toggle(edit self, patch: Patch) {
   }
 }
 
-// How many grubs a trip would find now. Even a patch that's worn out has one.
+// How many grubs a trip would find now. A patch that's worn out still gives a third.
 pub fn Clifftop.beakful(self, patch: Patch, weather: Weather) -> Size {
   claim result >= 1
 
-  max((best_beakful(patch, weather) * @richness(patch)).ceil_div(fully_rested), 1)
+  (best_beakful(patch, weather) * max(@richness(patch), worn_out)).ceil_div(fully_rested)
 }
 
 // Returns how many grubs were dug up.

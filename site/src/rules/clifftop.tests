@@ -15,10 +15,10 @@ test "a patch can be closed, unless it's the last" {
   expect clifftop.open == [:dunes]
 }
 
-test "digging wears a patch down to one grub a trip" {
+test "digging wears a patch down, though never to nothing" {
   var clifftop = Clifftop()
   found = List.filled_by(12, _ => clifftop.dig(:cow_pasture, :mild))
-  expect found == [4, 4, 4, 3, 3, 2, 2, 2, 1, 1, 1, 1]
+  expect found == [4, 4, 4, 3, 3, 2, 2, 2, 2, 2, 2, 2]
 }
 
 test "a patch recovers only while it's closed" {

@@ -1,0 +1,58 @@
+// Ways to play a whole season, for tests of the game's balance.
+import ./calendar { ticks_per_day }
+import ./clifftop { Patch }
+import ./names { Name }
+import ./season { Season }
+
+// `days_between_visits` is none for a warden who never ropes down.
+pub data Warden { rotates_patches: Bool, days_between_visits: Int?, lifts_thinnest: Bool }
+
+pub fn Warden.play(self, seed: Int) -> Season {
+  var season = Season(seed)
+  season.play(:toggle(:cow_pasture))
+  while not season.is_over() {
+    if season.now % ticks_per_day == 0 { @plan_day(edit season) }
+    if season.rope == :at_nest {
+      season.play(:leave_nest(if @lifts_thinnest { thinnest_chick(season) } else { none }))
+    }
+
+    season.tick()
+  }
+
+  season
+}
+
+fn Warden.plan_day(self, edit season: Season) {
+  if @rotates_patches { open_best_patch(edit season) }
+  if @days_between_visits is some(gap) and season.day() % gap == 0 { season.play(:rope_down) }
+}
+
+fn thinnest_chick(season: Season) -> Name {
+  Name.all.min_by(name => season.brood.chick(name).condition()) else panic("there are four chicks")
+}
+
+fn open_best_patch(edit season: Season) {
+  closed = Patch.all.filter(patch => not season.clifftop.open.has(patch))
+  best = closed.max_by(patch => season.clifftop.beakful(patch, season.weather()) * patch.food)
+  season.play(:toggle(best else panic("three patches are always closed")))
+}
+
+const absent = Warden { rotates_patches: false, days_between_visits: none, lifts_thinnest: false }
+const farmer = Warden { ..absent, rotates_patches: true }
+pub const attentive = Warden { ..farmer, days_between_visits: 2, lifts_thinnest: true }
+
+// The condition of the thinnest chick at the end of the season, averaged over eight broods.
+fn Warden.thinnest(self) -> Int {
+  seasons = List.filled_by(8, seed => @play(seed))
+  seasons.sum(season => season.brood.chick(thinnest_chick(season)).condition()) / seasons.size
+}
+
+test "resting the patches matters, but leaves one chick behind" {
+  expect absent.thinnest() < 55
+  expect 60 <= farmer.thinnest() < 75
+}
+
+test "it takes visits to even the brood out, and lifting is what does it" {
+  expect attentive.thinnest() >= 84
+  expect Warden { ..attentive, lifts_thinnest: false }.thinnest() < 75
+}
