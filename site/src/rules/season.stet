@@ -22,6 +22,7 @@ pub type Season {
   pub readonly parents: [Parent; 2],
   pub readonly clifftop: Clifftop,
   pub readonly grubs_dug: Int,
+  pub readonly last_fed: Name? = none,
   pub readonly rope: Rope = :stowed,
   pub readonly notebook: Notebook = Notebook(),
   rng: Rng,
@@ -128,7 +129,7 @@ fn Season.begin_feeding(edit self, who: ParentIndex) {
 
 fn Season.hand_over_grub(edit self, who: ParentIndex) {
   next_patch = @patch_for(who)
-  _ = @brood.feed(@parents[who].patch.food)
+  @last_fed = @brood.feed(@parents[who].patch.food)
   @parents[who].give_grub(next_patch)
   if @parents[who].grubs == 0 { @brood.settle() }
 }

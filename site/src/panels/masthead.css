@@ -1,0 +1,8 @@
+header { display: flex; flex-wrap: wrap; align-items: center; gap: 0.5rem 1.75rem; }
+h1 { margin: 0 auto 0 0; font-size: 1.9rem; letter-spacing: -0.01em; }
+h1 em { color: var(--primary-text); }
+
+.date { display: grid; grid-template-columns: 1fr auto; gap: 0.2rem; width: 10rem; font-variant-numeric: tabular-nums; }
+.date progress { grid-column: span 2; width: 100%; height: 4px; }
+.weather { display: flex; align-items: center; gap: 0.45rem; min-width: 13.5rem; margin: 0; }
+.play { min-width: 6.6rem; }

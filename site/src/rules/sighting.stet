@@ -1,0 +1,34 @@
+// What can be seen and heard from the clifftop. The nest is drawn from this, so that it gives away
+// no chick's weight or hunger.
+import ./calendar { ticks_per_day }
+import ./choice { Noise, Place }
+import ./names { Name }
+import ./parent { Parent }
+import ./season { Season }
+
+pub data Sighting {
+  key name: Name,
+  days_old: Int,
+  place: Place,
+  noise: Noise,
+  grubs: Int,
+  is_wedged: Bool,
+}
+
+// The parent that's at the nest. Both keep away while the rope is out.
+pub fn feeder(season: Season) -> Parent? {
+  if season.rope != :stowed { return none }
+  season.parents.first_where(parent => parent.stage == :feeding)
+}
+
+pub fn chicks(season: Season) -> List<Sighting> {
+  is_mealtime = feeder(season) is not none
+  Name.all.map(name => Sighting {
+    name,
+    days_old: name.age_at(season.now) / ticks_per_day,
+    place: season.brood.place_of(name),
+    noise: if is_mealtime { season.brood.chick(name).noise } else { 0 },
+    grubs: season.brood.chick(name).grubs,
+    is_wedged: season.brood.wedged() == name,
+  })
+}
