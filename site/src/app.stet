@@ -1,11 +1,15 @@
 // Four Red Gapes: help a pair of choughs to raise an uneven brood.
 import ./game
 import ./panels/masthead { Masthead }
+import ./scene/landscape { Landscape }
 import ./scene/nest { Nest }
 
 view Page() {
   <main class.paused={not game.is_playing}>
     <Masthead/>
-    <Nest/>
+    <div class="stage">
+      <Landscape/>
+      <div class="telescope"><Nest/></div>
+    </div>
   </main>
 }
