@@ -1,5 +1,7 @@
 // Four Red Gapes: help a pair of choughs to raise an uneven brood.
+import widgets/toasts
 import ./game
+import ./panels/gates { Gates }
 import ./panels/masthead { Masthead }
 import ./scene/landscape { Landscape }
 import ./scene/nest { Nest }
@@ -10,6 +12,8 @@ view Page() {
     <div class="stage">
       <Landscape/>
       <div class="telescope"><Nest/></div>
+      <div class="patches"><Gates/></div>
     </div>
+    <toasts.ToastList/>
   </main>
 }

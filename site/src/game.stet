@@ -1,5 +1,5 @@
 // The season that's being played, and the clock that drives it.
-import ./rules/season { Season }
+import ./rules/season { Move, Season }
 
 const milliseconds_per_tick = 250.0
 
@@ -18,6 +18,8 @@ pub var between_ticks = 0.0
 
 pub fn toggle_pause() { @is_playing = not @is_playing }
 pub fn set_pace(chosen: Pace) { @pace = chosen }
+
+pub fn play(move: Move) { @season.play(move) }
 
 task keep_time {
   run while @is_playing and @season.is_running()

@@ -10,6 +10,8 @@ pub table Patch | label: Str    | grub: Str       | food: Int | distance: Size {
   dunes         | "Dunes"       | "wireworm"      | 8500      | 8
 }
 
+pub fn Patch.count_grubs(self, count: Int) -> Text { count.with_noun(@grub, "{@grub}s") }
+
 // How many grubs a parent finds in one trip to a patch that's fully rested.
 pub table best_beakful(patch: Patch, weather: Weather) -> Size {
   :ant_bank    | :hot          => 7
@@ -44,6 +46,8 @@ pub type Clifftop {
 pub fn Clifftop.new() -> Clifftop { Clifftop {} }
 
 pub fn Clifftop.richness(self, patch: Patch) -> Richness { @richness_by_patch[Int(patch)] }
+
+pub fn Clifftop.is_worn_out(self, patch: Patch) -> Bool { @richness(patch) <= worn_out }
 
 pub fn Clifftop.is_last_open(self, patch: Patch) -> Bool { @open.size == 1 and @open[0] == patch }
 

@@ -1,4 +1,5 @@
 // A grown chough, facing right, and the grubs that it carries.
+import ../rules/clifftop { Patch }
 
 // Its feet are at the origin, and the tip of its bill is at (112, -92).
 pub view Standing() {
@@ -29,6 +30,8 @@ pub view Flying() {
     <circle class="glint" cx="20" cy="-4" r="0.9"/>
   </g>
 }
+
+pub fn grub_size(patch: Patch) -> F64 { (F64(patch.food) / 9000.0).sqrt() }
 
 pub view Grub() {
   <path class="grub" d="M -7 2 Q 0 -7 7 2"/>

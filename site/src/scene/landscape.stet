@@ -4,6 +4,7 @@ import ../rules/calendar { ticks_per_day }
 import ../rules/parent { Parent }
 import ./backdrop
 import ./chough
+import ./patches { Patches }
 import ./routes { cave }
 
 live daylight = (F64(game.season.now % ticks_per_day) + game.between_ticks) / F64(ticks_per_day)
@@ -19,6 +20,7 @@ pub view Landscape() {
     <backdrop.Sky weather={game.season.weather()} daylight={@daylight}/>
     <backdrop.Sea/>
     <Cliff/>
+    <Patches clifftop={game.season.clifftop}/>
     for index, parent in game.season.parents key index { <Forager parent={parent}/> }
     if game.season.weather() == :wet { <backdrop.Rain/> }
   </svg>
@@ -42,7 +44,6 @@ view Cliff() {
     class="strata"
     d="M 204 262 L 420 276 L 700 262 L 1000 280 M 214 404 L 300 396 M 182 468 L 240 474 L 300 462 M 240 474 l 10 78"
   />
-  <path class="surf" d="M 84 616 q 14 -14 28 -6 q 0 -20 14 -20"/>
   <path fill="#2b2427" d="M 178 346 Q 180 302 210 294 Q 244 300 250 346 Z"/>
   <path fill="#c2b4a2" d="M 148 345 H 256 l -6 7 H 152 Z"/>
   <path fill="#a27e54" d="M 222 336 h 24 l -4 9 h -16 Z"/>

@@ -1,7 +1,6 @@
 // The nest, as it looks through the telescope. The parents land on the left, which is the front.
 import ../game
 import ../rules/choice { Place }
-import ../rules/clifftop { Patch }
 import ../rules/parent { Parent }
 import ../rules/sighting { Sighting }
 import ./chough { Grub }
@@ -13,14 +12,12 @@ live chicks = sighting.chicks(game.season)
 live feeder = sighting.feeder(game.season)
 
 live caption = if @feeder is some(parent) {
-  "A parent has {parent.grubs.with_noun(parent.patch.grub, "{parent.patch.grub}s")} to give."
+  "A parent has {parent.patch.count_grubs(parent.grubs)} to give."
 } else {
   "The chicks are waiting."
 }
 
 fn x_of(place: Place) -> Int { 280 + 112 * place }
-
-pub fn grub_size(patch: Patch) -> F64 { (F64(patch.food) / 9000.0).sqrt() }
 
 pub view Nest() {
   <figure class="nest">
@@ -74,7 +71,7 @@ view Feeder(parent: Parent) {
       for index in 0..parent.grubs {
         <g
           class="carried"
-          transform="translate({106 - 5 * index} {-88 - 2 * index}) rotate({65 + 14 * index}) scale({1.3 * grub_size(parent.patch)})"
+          transform="translate({106 - 5 * index} {-88 - 2 * index}) rotate({65 + 14 * index}) scale({1.3 * chough.grub_size(parent.patch)})"
         >
           <Grub/>
         </g>
