@@ -6,9 +6,13 @@
 :root {
   --font-heading: "Iowan Old Style", "Palatino Linotype", Palatino, Georgia, "Liberation Serif", serif;
   --paper: light-dark(#fffcf4, #262220);
+  --bluffing: light-dark(#b82615, #ff9484);
+  --spent: light-dark(#3a52a3, #a3b6ff);
 }
 
 html, body { background: light-dark(#f3ecdc, #181514); }
+
+h2, h3 { font-family: var(--font-heading); }
 
 .paused { --motion: paused; }
 

@@ -1,19 +1,35 @@
 // Four Red Gapes: help a pair of choughs to raise an uneven brood.
 import widgets/toasts
 import ./game
+import ./panels/cards { Cards }
+import ./panels/field_notes { FieldNotes }
 import ./panels/gates { Gates }
 import ./panels/masthead { Masthead }
+import ./panels/weighing { Weighing }
 import ./scene/landscape { Landscape }
 import ./scene/nest { Nest }
 
 view Page() {
   <main class.paused={not game.is_playing}>
     <Masthead/>
-    <div class="stage">
-      <Landscape/>
-      <div class="telescope"><Nest/></div>
-      <div class="patches"><Gates/></div>
+    <div class="desk">
+      <div class="outdoors">
+        <Stage/>
+        <Cards/>
+      </div>
+      <FieldNotes/>
     </div>
+    if game.season.rope == :at_nest and game.visits.last() is some(visit) {
+      <Weighing visit={visit}/>
+    }
     <toasts.ToastList/>
   </main>
+}
+
+view Stage() {
+  <div class="stage">
+    <Landscape/>
+    <div class="telescope"><Nest/></div>
+    <div class="patches"><Gates/></div>
+  </div>
 }

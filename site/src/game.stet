@@ -16,10 +16,19 @@ pub var pace = Pace.steady
 // How far the clock is toward the next tick, from 0 to 1. Only the animation uses it.
 pub var between_ticks = 0.0
 
+pub live visits = @season.notebook.visits
+
 pub fn toggle_pause() { @is_playing = not @is_playing }
 pub fn set_pace(chosen: Pace) { @pace = chosen }
 
 pub fn play(move: Move) { @season.play(move) }
+
+// The climb takes time, so this also starts the clock.
+pub fn rope_down() {
+  if not @season.can_rope_down() { return }
+  play(:rope_down)
+  @is_playing = true
+}
 
 task keep_time {
   run while @is_playing and @season.is_running()

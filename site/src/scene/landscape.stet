@@ -1,4 +1,5 @@
 // The cliff from the side, with the parents flying between the cave and the clifftop.
+import math { pi }
 import ../game
 import ../rules/calendar { ticks_per_day }
 import ../rules/parent { Parent }
@@ -6,8 +7,11 @@ import ./backdrop
 import ./chough
 import ./patches { Patches }
 import ./routes { cave }
+import ./warden { Warden }
 
 live daylight = (F64(game.season.now % ticks_per_day) + game.between_ticks) / F64(ticks_per_day)
+live depth = routes.depth_of(game.season.rope, game.between_ticks)
+live wheeling_angle = 0.6 * (F64(game.season.now) + game.between_ticks)
 
 pub view Landscape() {
   <svg
@@ -21,7 +25,10 @@ pub view Landscape() {
     <backdrop.Sea/>
     <Cliff/>
     <Patches clifftop={game.season.clifftop}/>
-    for index, parent in game.season.parents key index { <Forager parent={parent}/> }
+    <Warden depth={@depth}/>
+    for index, parent in game.season.parents key index {
+      <Forager parent={parent} angle={@wheeling_angle + pi * F64(index)}/>
+    }
     if game.season.weather() == :wet { <backdrop.Rain/> }
   </svg>
 }
@@ -58,8 +65,8 @@ view Cliff() {
   <circle class="lens" cx={cave.x} cy={cave.y} r="43"/>
 }
 
-view Forager(parent: Parent) {
-  live pose = routes.pose_of(parent, game.between_ticks)
+view Forager(parent: Parent, angle: F64) {
+  live pose = routes.pose_of(parent, game.between_ticks).alarmed(@depth, angle)
 
   <g
     class="forager"

@@ -13,6 +13,8 @@ live feeder = sighting.feeder(game.season)
 
 live caption = if @feeder is some(parent) {
   "A parent has {parent.patch.count_grubs(parent.grubs)} to give."
+} else if game.season.rope != :stowed {
+  "The parents won't come while you're on the rope."
 } else {
   "The chicks are waiting."
 }
@@ -105,7 +107,11 @@ view Twigs() {
 }
 
 view NameTag(chick: Sighting) {
-  <g class="place tag" style.transform="translate({x_of(chick.place)}px, 294px)">
+  <g
+    class="place tag"
+    class.wedged={chick.is_wedged}
+    style.transform="translate({x_of(chick.place)}px, 294px)"
+  >
     <rect x="-48" y="-13" width="96" height="26" rx="13"/>
     <circle cx="-34" r="5" style.stroke={chick.name.color}/>
     <text x="8" y="5">{chick.name.label}</text>

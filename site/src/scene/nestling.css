@@ -1,4 +1,4 @@
-.nestling { fill: currentColor; --open: 0; }
+.nestling { fill: currentColor; --noise: 0; --open: 0; }
 .begging { --open: calc(0.45 + 0.7 * var(--noise)); }
 
 .head, .neck, .wing, .gape, .eye, .bill, .cry {
@@ -10,7 +10,7 @@
 .wing { transform-origin: -28px -44px; transform: rotate(calc(60deg * var(--noise))) scale(calc(0.6 + 0.45 * var(--maturity))); }
 .slumped .head { transform: translate(8px, -50px) rotate(20deg); }
 .slumped .neck { transform: scaleY(0.6); }
-.slumped .eye { transform: scaleY(0.2); }
+.slumped .eye, .spent .eye { transform: scaleY(0.2); }
 .begging .eye { transform: translateY(-5px) scale(0.8); }
 .begging .bill { opacity: 0; }
 

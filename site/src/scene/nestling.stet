@@ -3,9 +3,9 @@
 import ../rules/sighting { Sighting }
 
 // From 0 for a pink hatchling to 1 for a chick in full feather.
-fn maturity(chick: Sighting) -> F64 { min(F64(chick.days_old) / 26.0, 1.0) }
+fn maturity(days_old: Int) -> F64 { min(F64(days_old) / 26.0, 1.0) }
 
-pub fn size_of(chick: Sighting) -> F64 { 0.68 + 0.5 * maturity(chick) }
+pub fn size_of(chick: Sighting) -> F64 { 0.68 + 0.5 * maturity(chick.days_old) }
 
 table plumage(days_old: Int) -> Literal {
   0..=5   => "#b98a86"
@@ -22,7 +22,7 @@ pub view Nestling(chick: Sighting, is_mealtime: Bool) {
     class.begging={chick.noise > 0}
     class.slumped={is_mealtime and chick.noise == 0}
     style.--noise={F64(chick.noise) / 100.0}
-    style.--maturity={maturity(chick)}
+    style.--maturity={maturity(chick.days_old)}
     style.color={plumage(chick.days_old)}
     transform="scale({size_of(chick)})"
   >
@@ -34,6 +34,18 @@ pub view Nestling(chick: Sighting, is_mealtime: Bool) {
       class="breast"
       d="M -20 -34 q 5 7 10 0 M -4 -26 q 5 7 10 0 M 12 -35 q 5 7 10 0 M -22 -18 q 5 7 10 0 M 13 -17 q 5 7 10 0"
     />
+    <Head/>
+  </g>
+}
+
+// Only the head, for a chick that's in the weighing bag.
+pub view Portrait(days_old: Int, is_spent: Bool) {
+  <g
+    class="nestling"
+    class.spent={is_spent}
+    style.--maturity={maturity(days_old)}
+    style.color={plumage(days_old)}
+  >
     <Head/>
   </g>
 }

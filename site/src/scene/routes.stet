@@ -1,6 +1,7 @@
-// Where the parents are in the landscape, at any moment of their trips.
+// Where the parents and the player are in the landscape, at any moment.
 import ../rules/clifftop { Patch }
 import ../rules/parent { Parent }
+import ../rules/rope { Rope, climb_ticks }
 import ./point { Point }
 
 pub const turf_y = 140.0
@@ -22,6 +23,24 @@ pub fn pose_of(parent: Parent, between_ticks: F64) -> Pose {
     :waiting => Pose { at: ledge }
     :feeding => Pose { at: Point(cave.x, ledge.y) }
   }
+}
+
+// How far down the player is, from 0 on the clifftop to 1 at the nest.
+pub fn depth_of(rope: Rope, between_ticks: F64) -> F64 {
+  match rope {
+    :stowed => 0.0
+    :descending(left) => 1.0 - (F64(left) - between_ticks) / F64(climb_ticks)
+    :at_nest => 1.0
+    :climbing(left) => (F64(left) - between_ticks) / F64(climb_ticks)
+  }
+}
+
+// As the player goes down, a parent leaves whatever it was doing to wheel overhead.
+pub fn Pose.alarmed(self, depth: F64, angle: F64) -> Pose {
+  if depth == 0.0 { return self }
+  wheeling = Point(120.0 + 75.0 * angle.cos(), 80.0 + 30.0 * angle.sin())
+  at = @at.toward(wheeling, min(depth * 1.5, 1.0))
+  Pose { at, faces_left: angle.sin() > 0.0, is_flying: true }
 }
 
 fn in_flight(patch: Patch, share: F64, is_homeward: Bool) -> Pose {

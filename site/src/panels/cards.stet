@@ -1,0 +1,38 @@
+// A card for each chick, with what can be seen from the clifftop and what the last visit found.
+import ../game
+import ../rules/calendar
+import ../rules/reading
+import ../rules/sighting { Sighting }
+import ./labels { Ringed, VerdictBadge }
+
+pub view Cards() {
+  <ul class="cards" aria-label="The chicks">
+    for chick in sighting.chicks(game.season) { <Card chick={chick}/> }
+  </ul>
+}
+
+view Card(chick: Sighting) {
+  live noise = game.season.notebook.recent_noise(chick.name)
+  live history = reading.history(game.visits, chick.name)
+
+  <li>
+    <div><Ringed name={chick.name}/><span class="age muted">"{chick.days_old} days old"</span></div>
+    <div>
+      <span class="noise">"Noise {@noise}"</span>
+      <span class="meter">
+        <span style.width="{@noise}%" style.background={chick.name.color}></span>
+      </span>
+      <span class="eaten">{chick.grubs.with_noun("grub", "grubs")}</span>
+    </div>
+    <div class="weighed">
+      if @history.last() is some(latest) {
+        <span class="latest">
+          <strong>"{latest.grams} g"</strong>", day {calendar.day_of(latest.at)}"
+        </span>
+        <VerdictBadge verdict={latest.verdict()}/>
+      } else {
+        <span class="latest muted">"Not weighed yet"</span>
+      }
+    </div>
+  </li>
+}

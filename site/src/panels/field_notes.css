@@ -1,0 +1,4 @@
+aside { display: flex; flex-direction: column; gap: 0.5rem; padding: 0.9rem 1rem; border-radius: 14px; background: var(--paper); }
+header { display: flex; align-items: center; justify-content: space-between; }
+h2 { margin: 0; font-size: 1.4rem; }
+p { margin: 0; font-size: 0.8rem; }

@@ -1,0 +1,24 @@
+// The notebook beside the picture, and the button that adds a visit to it.
+import icons { Icon }
+import ../game
+import ../rules/calendar { ticks_per_hour }
+import ../rules/rope { visit_ticks }
+
+pub view FieldNotes() {
+  <aside aria-label="Notebook">
+    <header>
+      <h2>"Notebook"</h2>
+      <button
+        class.primary={game.is_playing}
+        disabled={not game.season.can_rope_down()}
+        on.click={game.rope_down()}
+      >
+        <Icon name={icons.weight}/>"Rope down and weigh"
+      </button>
+    </header>
+    <p class="muted">
+      "{game.visits.size.with_noun("visit", "visits")} so far. "
+      "Each holds up the next feeding by {visit_ticks / ticks_per_hour} hours."
+    </p>
+  </aside>
+}
