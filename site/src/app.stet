@@ -1,5 +1,6 @@
 // Four Red Gapes: help a pair of choughs to raise an uneven brood.
 import widgets/toasts
+import widgets/tooltips
 import ./game
 import ./panels/cards { Cards }
 import ./panels/field_notes { FieldNotes }
@@ -23,6 +24,7 @@ view Page() {
       <Weighing visit={visit}/>
     }
     <toasts.ToastList/>
+    <tooltips.Tooltips/>
   </main>
 }
 

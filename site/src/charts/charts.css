@@ -1,0 +1,19 @@
+figure { margin: 0; }
+figcaption { display: flex; align-items: baseline; justify-content: space-between; margin: 0; font-size: 0.75rem; }
+h3 { margin: 0; color: var(--foreground); font-size: 1.05rem; }
+svg { display: block; width: 100%; overflow: visible; }
+
+.key::before { content: ""; display: inline-block; width: 1.4em; height: 0.7em; margin-right: 0.4em; background: #a8997f55; }
+.healthy { fill: #a8997f44; }
+.note { fill: var(--muted-foreground); font: italic 13px var(--font-heading); }
+.bluffing { fill: var(--bluffing); }
+.spent { fill: var(--spent); }
+.honesty polygon { opacity: 0.11; }
+
+polyline { fill: none; stroke: currentColor; stroke-width: 1.6; stroke-linejoin: round; }
+.divide { stroke: #8887; stroke-width: 1; stroke-dasharray: 3 3; }
+
+/* The clear stroke makes a dot easier to point at. */
+circle { fill: currentColor; stroke: transparent; stroke-width: 6; }
+.honesty circle { opacity: 0.55; }
+.honesty circle:last-of-type { r: 7px; opacity: 1; stroke: var(--paper); stroke-width: 1.5; }

@@ -1,0 +1,63 @@
+import test_tabs { becomes_true, css, wait }
+import ../playing { climb_down, open_game }
+
+test "the charts have no dots without a visit, and four more for each one" with test_tabs {
+  tab = open_game()
+  tab.click("Begin")
+  wait(20s)
+  expect tab.count(css("figure circle[data-tip]")) == 0
+
+  for visit in 1..=2 {
+    climb_down(tab)
+    tab.press("escape")
+    wait(20s)
+    expect tab.count(css(".growth circle")) == 4 * visit
+    expect tab.count(css(".honesty circle")) == 4 * visit
+  }
+
+  expect tab.is_visible("2 visits so far. Each holds up the next feeding by 3 hours.")
+}
+
+test "the table lists the latest visit first" with test_tabs {
+  tab = open_game()
+  tab.click("Weights")
+  expect tab.is_visible("No weights until you rope down.")
+  for _ in 0..2 {
+    climb_down(tab)
+    tab.press("escape")
+    expect becomes_true(3s, () => not tab.is_disabled("Rope down and weigh"))
+  }
+
+  // With no feeding between the visits, Morwen has gone on losing about a gram an hour.
+  expect tab.texts(css(".records td:nth-child(2)")) == ["108 g", "111 g"]
+}
+
+test "a weighing is drawn at its age and weight, and at its condition and noise" with test_tabs {
+  tab = open_game()
+  noise = tab.texts(css(".noise"))[0]
+  climb_down(tab)
+  tab.press("escape")
+
+  // The plot is 296 by 160, from (34, 168). Morwen is 6.09 of its 16 days along, and 111 of its 320
+  // grams up.
+  expect tab.attribute(css(".growth .morwen circle"), "cx") == "146.7"
+  expect tab.attribute(css(".growth .morwen circle"), "cy") == "112.5"
+  expect tab.attribute(css(".growth .pip polyline"), "points") == "35.7 150.0"
+
+  // Her 97% is 37 of the 50 points from 60 to 110. She begged at 8 below her hunger of 46.
+  expect noise == "Noise 38"
+  expect tab.attribute(css(".honesty .morwen circle"), "cx") == "253"
+  expect tab.attribute(css(".honesty .morwen circle"), "cy") == "107.2"
+  expect tab.attribute(css(".honesty .morwen circle"), "data-tip")
+    == "Morwen, day 1: 111 g, 97% of usual, noise 38"
+
+  tab.click("Weights")
+  expect tab.texts(css(".records td")).filter(cell => not cell.is_empty())
+    == ["1", "111 g", "81 g", "55 g", "36 g"]
+}
+
+test "the bluffing zone begins twenty above honest begging" {
+  // Honest begging is 40 at the usual weight, and 38 at 101%.
+  expect zone(honesty_plot([]), 100, 101, leeway, 100.0)
+    == "270.8 72.0 276.7 75.2 276.7 8.0 270.8 8.0"
+}
