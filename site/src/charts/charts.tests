@@ -30,6 +30,7 @@ test "the table lists the latest visit first" with test_tabs {
 
   // With no feeding between the visits, Morwen has gone on losing about a gram an hour.
   expect tab.texts(css(".records td:nth-child(2)")) == ["108 g", "111 g"]
+  expect not tab.overflows_horizontally(css(".records"))
 }
 
 test "a weighing is drawn at its age and weight, and at its condition and noise" with test_tabs {
