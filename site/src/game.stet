@@ -1,5 +1,8 @@
-// The season that's being played, and the clock that drives it.
-import ./rules/season { Move, Season }
+// The season that's being played, the clock that drives it, and the diary in which it's saved.
+import storage
+import ./rules/calendar { ticks_per_hour }
+import ./rules/diary { Diary, Entry }
+import ./rules/season { Move }
 
 const milliseconds_per_tick = 250.0
 
@@ -9,7 +12,12 @@ pub table Pace | times: Int {
   hurried      | 4
 }
 
-pub var season = Season(Random.below(1_000_000))
+var first_seed = new_seed()
+
+live saved =
+  storage.slot("season", Diary { seed: @first_seed }, on.outside_change: follow_other_tab())
+
+pub var season = @saved.value.replay()
 pub var is_playing = false
 pub var pace = Pace.steady
 
@@ -18,16 +26,34 @@ pub var between_ticks = 0.0
 
 pub live visits = @season.notebook.visits
 
-pub fn toggle_pause() { @is_playing = not @is_playing }
+fn new_seed() -> Int { Random.below(1_000_000) }
+
 pub fn set_pace(chosen: Pace) { @pace = chosen }
 
-pub fn play(move: Move) { @season.play(move) }
+pub fn toggle_pause() {
+  @is_playing = not @is_playing
+  save_time()
+}
+
+pub fn play(move: Move) {
+  @season.play(move)
+  entries = @saved.value.entries + [Entry { at: @season.now, move }]
+  @saved.set(Diary { ..@saved.value, now: @season.now, entries })
+}
 
 // The climb takes time, so this also starts the clock.
 pub fn rope_down() {
   if not @season.can_rope_down() { return }
   play(:rope_down)
   @is_playing = true
+}
+
+fn save_time() { @saved.set(Diary { ..@saved.value, now: @season.now }) }
+
+// When the season is played in another tab, this one stops its own clock and keeps in step.
+fn follow_other_tab() {
+  @is_playing = false
+  @season = @saved.value.replay()
 }
 
 task keep_time {
@@ -49,5 +75,6 @@ fn advance(ticks: F64) {
   while @between_ticks >= 1.0 {
     @between_ticks -= 1.0
     @season.tick()
+    if @season.now % ticks_per_hour == 0 or not @season.is_running() { save_time() }
   }
 }

@@ -16,8 +16,8 @@ fn row_of(visit: Visit) -> Row {
 
 pub view Records(visits: [Visit]) {
   live rows = visits.map(row_of)
-  live columns =
-    [column("at", "Day", width: 64)] + Name.all.map(name => column(name.name, name.label, sortable: false, width: 64))
+  live columns = [column("at", "Day", width: 64)]
+    + Name.all.map(name => column(name.name, name.label, sortable: false, width: 64))
   live table =
     data_table.table(@rows, row => "{row.at}", @columns, default_sort: "-at", is_paged: false)
 

@@ -1,0 +1,24 @@
+// A season as it's saved: its seed, and what the player did when. It's played again on loading, so
+// no saved text can put in a weight or a grub that the rules didn't produce.
+import json { Json }
+import ./calendar { Tick }
+import ./season { Move, Season }
+
+pub data Entry { at: Tick, move: Move }
+pub data Diary { seed: Int, now: Tick = 0, entries: List<Entry> = [] }
+pub Diary is Json
+
+pub fn Diary.replay(self) -> Season {
+  var season = Season(@seed)
+  for entry in @entries {
+    run_until(edit season, entry.at)
+    season.play(entry.move)
+  }
+
+  run_until(edit season, @now)
+  season
+}
+
+fn run_until(edit season: Season, tick: Tick) {
+  while season.now < tick and season.is_running() { season.tick() }
+}
