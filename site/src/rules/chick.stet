@@ -27,12 +27,14 @@ pub type Chick {
   pub readonly weight: Int,
   pub readonly noise: Noise = 0,
   pub readonly grubs: Int = 0,
-  pub readonly bluff: Bluff = 0,
+  bluff: Bluff = 0,
   undigested: Int = 0,
   energy: Energy = 500,
   boldness: Boldness,
   is_trying_louder: Bool = false,
   was_fed: Bool = false,
+  feedings: Int = 0,
+  total_bluff: Int = 0,
 }
 
 pub fn Chick.new(age: Size, boldness: Boldness) -> Chick {
@@ -70,7 +72,11 @@ pub fn Chick.beg(edit self, is_trying_louder: Bool) {
   @weight -= @weight * @noise / 40_000
   @is_trying_louder = is_trying_louder
   @was_fed = false
+  @feedings += 1
+  @total_bluff += @bluff
 }
+
+pub fn Chick.average_bluff(self) -> Int { @total_bluff / max(@feedings, 1) }
 
 // A chick with its mouth full is much quieter, which gives the others a chance at the next grub.
 // Whatever its stomach can't hold passes through, and does it no good.

@@ -1,0 +1,42 @@
+// The end of the season: how far each youngster gets on its first flight, and the truth about it.
+import ./brood { Brood }
+import ./names { Name }
+
+pub table Landing | place: Str | story: Str {
+  rocks           | "Rocks"    | "tumbles down to the rocks, and will be fed there for weeks yet"
+  sandbar         | "Sandbar"  | "flaps hard, sinks, and just makes the sandbar"
+  stack           | "Stack"    | "wobbles, finds the wind, and crosses the water to the stack"
+  headland        | "Headland" | "rides the updraft all the way to the headland"
+}
+
+table landing_for(condition: Int) -> Landing {
+  ..70   => :rocks
+  70..85 => :sandbar
+  85..95 => :stack
+  else   => :headland
+}
+
+// `bluff` is how far above its hunger the chick had learned to beg, averaged over the season.
+pub data Flight { key name: Name, landing: Landing, meters: Int, grubs: Int, bluff: Int }
+
+pub fn Flight.is_strong(self) -> Bool { @landing is :stack | :headland }
+
+// The eldest goes first.
+pub fn of_brood(brood: Brood) -> List<Flight> {
+  Name.all.map(name => {
+    chick = brood.chick(name)
+    Flight {
+      name,
+      landing: landing_for(chick.condition()),
+      meters: 5 + chick.condition().pow(3) / 3000,
+      grubs: chick.grubs,
+      bluff: chick.average_bluff(),
+    }
+  })
+}
+
+// There's more than one only in a tie.
+pub fn biggest_bluffers(flights: [Flight]) -> List<Name> {
+  most = flights.map(flight => flight.bluff).max()
+  flights.filter(flight => most == flight.bluff).map(flight => flight.name)
+}
