@@ -4,6 +4,7 @@ import widgets/tooltips
 import ./game
 import ./panels/cards { Cards }
 import ./panels/field_notes { FieldNotes }
+import ./panels/finale { Finale }
 import ./panels/gates { Gates }
 import ./panels/masthead { Masthead }
 import ./panels/weighing { Weighing }
@@ -15,8 +16,12 @@ view Page() {
     <Masthead/>
     <div class="desk">
       <div class="outdoors">
-        <Stage/>
-        <Cards/>
+        if game.season.is_over() {
+          <Finale/>
+        } else {
+          <Stage/>
+          <Cards/>
+        }
       </div>
       <FieldNotes/>
     </div>

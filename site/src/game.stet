@@ -2,6 +2,7 @@
 import storage
 import ./rules/calendar { ticks_per_hour }
 import ./rules/diary { Diary, Entry }
+import ./rules/names { Name }
 import ./rules/season { Move }
 
 const milliseconds_per_tick = 250.0
@@ -14,8 +15,7 @@ pub table Pace | times: Int {
 
 var first_seed = new_seed()
 
-live saved =
-  storage.slot("season", Diary { seed: @first_seed }, on.outside_change: follow_other_tab())
+live saved = storage.slot("season", Diary { seed: @first_seed }, on.outside_change: load())
 
 pub var season = @saved.value.replay()
 pub var is_playing = false
@@ -25,6 +25,8 @@ pub var pace = Pace.steady
 pub var between_ticks = 0.0
 
 pub live visits = @season.notebook.visits
+pub live suspect = @saved.value.suspect
+pub live flown = @saved.value.flown
 
 fn new_seed() -> Int { Random.below(1_000_000) }
 
@@ -48,10 +50,27 @@ pub fn rope_down() {
   @is_playing = true
 }
 
+pub fn accuse(name: Name) { @saved.set(Diary { ..@saved.value, suspect: name }) }
+
+pub fn note_landing(name: Name) {
+  // Another tab may have gone further, or started over, while this one was in the air.
+  if @suspect is none or @flown != Int(name) { return }
+  @saved.set(Diary { ..@saved.value, flown: @flown + 1 })
+}
+
+pub fn start_new_brood() { start(new_seed()) }
+pub fn try_again() { start(@season.seed) }
+
+fn start(seed: Int) {
+  @saved.set(Diary { seed })
+  load()
+}
+
 fn save_time() { @saved.set(Diary { ..@saved.value, now: @season.now }) }
 
-// When the season is played in another tab, this one stops its own clock and keeps in step.
-fn follow_other_tab() {
+// This also runs when the season is played in another tab, so that only one of them keeps time.
+fn load() {
+  @between_ticks = 0.0
   @is_playing = false
   @season = @saved.value.replay()
 }

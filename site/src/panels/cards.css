@@ -13,6 +13,7 @@ li {
 }
 
 div { display: flex; flex-wrap: wrap; align-items: center; justify-content: space-between; gap: 0.2rem; }
+.flight { min-height: 5.4rem; }
 .weighed { min-height: 1.4rem; }
 .meter { flex: 1; height: 6px; margin: 0 0.2rem; border-radius: 3px; background: #8883; }
 .meter span { display: block; height: 100%; border-radius: 3px; transition: width 0.4s; }

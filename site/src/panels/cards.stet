@@ -1,6 +1,7 @@
 // A card for each chick, with what can be seen from the clifftop and what the last visit found.
 import ../game
 import ../rules/calendar
+import ../rules/flight { Flight }
 import ../rules/reading
 import ../rules/sighting { Sighting }
 import ./labels { Ringed, VerdictBadge }
@@ -35,4 +36,27 @@ view Card(chick: Sighting) {
       }
     </div>
   </li>
+}
+
+// On the last morning, each card tells the truth about its chick once it has landed.
+pub view FlightCards(flights: [Flight], landed: Int) {
+  <ul class="cards" aria-label="The flights">
+    for index, flown in flights {
+      <li class="flight">
+        <div>
+          <Ringed name={flown.name}/>
+          if index < landed {
+            <strong class="distance">"{flown.landing.place}, {flown.meters} m"</strong>
+          }
+        </div>
+        if index < landed {
+          <span class="truth">
+            "Ate {flown.grubs.with_noun("grub", "grubs")}. Its average bluff was {flown.bluff} above its hunger."
+          </span>
+        } else {
+          <span class="muted">"Yet to land"</span>
+        }
+      </li>
+    }
+  </ul>
 }

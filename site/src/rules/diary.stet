@@ -2,10 +2,21 @@
 // no saved text can put in a weight or a grub that the rules didn't produce.
 import json { Json }
 import ./calendar { Tick }
+import ./names { Name }
 import ./season { Move, Season }
 
 pub data Entry { at: Tick, move: Move }
-pub data Diary { seed: Int, now: Tick = 0, entries: List<Entry> = [] }
+pub type Flown = Int where 0 <= it <= 4
+
+// On the last morning, the player names a `suspect` as the bluffer, and `flown` counts the flights.
+pub data Diary {
+  seed: Int,
+  now: Tick = 0,
+  entries: List<Entry> = [],
+  suspect: Name? = none,
+  flown: Flown = 0,
+}
+
 pub Diary is Json
 
 pub fn Diary.replay(self) -> Season {

@@ -1,6 +1,6 @@
 .chough { fill: #15161e; }
 .wing { fill: #232739; }
-.bill { fill: #e5301f; }
+.bill { fill: var(--bill, #e5301f); }
 .eye { fill: #000; stroke: #5d6278; }
 .glint { fill: white; }
 

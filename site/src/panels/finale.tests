@@ -1,0 +1,59 @@
+import test_tabs { BrowserTab, css, wait }
+import ../playing { open_saved, routine }
+import ../rules/diary { Diary }
+
+with test_tabs
+
+const last_morning = routine(until: 28 * 64)
+
+fn narration(tab: BrowserTab) -> Text { tab.texts(css(".narrator p"))[0] }
+
+test "the season ends with a flight for each youngster, and the truth about it" {
+  tab = open_saved(routine(until: 28 * 64 - 4))
+  expect tab.is_disabled("Rope down and weigh")
+  tab.click("Resume")
+  wait(2s)
+  tab.click("Jago")
+  for landed, name in Name.all {
+    tab.click("Let {name.label} fly")
+    expect narration(tab) == "{name.label} jumps…" and tab.count(css(".distance")) == landed
+    wait(6s)
+  }
+
+  // A flight is 5 m, and the cube of the chick's condition over 3,000.
+  expect Name.all.map(name => last_morning.replay().brood.chick(name).condition())
+    == [76, 104, 100, 98]
+  expect tab.texts(css(".distance"))
+    == ["Sandbar, 151 m", "Headland, 379 m", "Headland, 338 m", "Headland, 318 m"]
+  expect tab.texts(css(".truth"))[1] == "Ate 148 grubs. Its average bluff was 41 above its hunger."
+  expect tab.attribute(css(".youngster.morwen"), "transform") == "translate(460.0 506.0)"
+  expect tab.is_visible("Three crossed the water, and one was left behind.")
+  expect tab.is_visible("They flew 1,186 m in all, on 446 grubs.")
+  expect narration(tab).ends_with("You were right: Jago was the biggest bluffer.")
+
+  // Nine visits were made, and the end of the season adds no weights of its own.
+  expect tab.count(css(".growth circle")) == 9 * 4
+}
+
+test "a wrong guess is corrected, and a reload doesn't give another" {
+  tab = open_saved(Diary { ..last_morning, suspect: :pip, flown: 4 })
+  tab.reload()
+  expect narration(tab).ends_with("The biggest bluffer was Jago, and not Pip.")
+}
+
+test "trying again keeps the brood, and a new brood doesn't" {
+  button = each("Try again", "New brood")
+  tab = open_saved(Diary { ..last_morning, suspect: :pip, flown: 4 })
+  tab.click(button)
+  expect tab.is_visible("Begin") and tab.count(css(".growth circle")) == 0
+  saved = tab.stored(:local, "season") else panic("nothing was saved")
+  expect saved.contains(`"seed":2,`) == (button == "Try again")
+}
+
+test "a flight that's in the air when another tab starts over doesn't count in the new season" {
+  tab = open_saved(Diary { ..last_morning, suspect: :pip })
+  tab.click("Let Morwen fly")
+  tab.store(:local, "season", `{"seed":5}`)
+  wait(6s)
+  expect tab.stored(:local, "season") == `{"seed":5}`
+}
