@@ -7,7 +7,9 @@ import ./panels/field_notes { FieldNotes }
 import ./panels/finale { Finale }
 import ./panels/gates { Gates }
 import ./panels/masthead { Masthead }
+import ./panels/narrator { Narrator }
 import ./panels/weighing { Weighing }
+import ./rules/advice
 import ./scene/landscape { Landscape }
 import ./scene/nest { Nest }
 
@@ -19,6 +21,7 @@ view Page() {
         if game.season.is_over() {
           <Finale/>
         } else {
+          <Narrator says={advice.for_now(game.season)}/>
           <Stage/>
           <Cards/>
         }

@@ -51,14 +51,15 @@ pub fn Clifftop.is_worn_out(self, patch: Patch) -> Bool { @richness(patch) <= wo
 
 pub fn Clifftop.is_last_open(self, patch: Patch) -> Bool { @open.size == 1 and @open[0] == patch }
 
-// Opens or closes a patch. Opening a third closes the one that has been open longest, and the last
-// one can't be closed.
+// Opens or closes a patch. Opening a third closes one that's worn out, or else the one that has
+// been open longest. The last one can't be closed.
 pub fn Clifftop.toggle(edit self, patch: Patch) {
   if @is_last_open(patch) { return }
   if @open.find(patch) is some(index) {
     _ = @open.remove(index)
   } else {
-    @open = [@open[@open.size - 1], patch]
+    kept = @open.last_where(other => not @is_worn_out(other)) else @open[@open.size - 1]
+    @open = [kept, patch]
   }
 }
 

@@ -6,6 +6,15 @@ test "opening a third patch closes the one that has been open longest" {
   expect clifftop.open == [:dunes, :ant_bank]
 }
 
+test "a worn patch is closed first, even if it was opened later" {
+  var clifftop = Clifftop()
+  clifftop.toggle(:dunes)
+  for _ in 0..7 { _ = clifftop.dig(:dunes, :mild) }
+
+  clifftop.toggle(:ant_bank)
+  expect clifftop.open == [:sheep_walk, :ant_bank]
+}
+
 test "a patch can be closed, unless it's the last" {
   var clifftop = Clifftop()
   clifftop.toggle(:dunes)
