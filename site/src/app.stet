@@ -1,7 +1,9 @@
 // Four Red Gapes: help a pair of choughs to raise an uneven brood.
+import widgets/dialog
 import widgets/toasts
 import widgets/tooltips
 import ./game
+import ./keys
 import ./panels/cards { Cards }
 import ./panels/field_notes { FieldNotes }
 import ./panels/finale { Finale }
@@ -14,7 +16,7 @@ import ./scene/landscape { Landscape }
 import ./scene/nest { Nest }
 
 view Page() {
-  <main class.paused={not game.is_playing}>
+  <main class.paused={not game.is_playing} on.keydown={keys.press(event)}>
     <Masthead/>
     <div class="desk">
       <div class="outdoors">
@@ -31,6 +33,7 @@ view Page() {
     if game.season.rope == :at_nest and game.visits.last() is some(visit) {
       <Weighing visit={visit}/>
     }
+    <dialog.ConfirmDialog/>
     <toasts.ToastList/>
     <tooltips.Tooltips/>
   </main>

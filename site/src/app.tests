@@ -1,4 +1,5 @@
 import test_tabs { css, open_tab, wait }
+import ./playing { open_game, open_saved, routine }
 
 with test_tabs
 
@@ -23,4 +24,51 @@ test "an hour passes in a second, or faster, and not at all in a pause" {
   tab.click("Pause")
   wait(5s)
   expect tab.is_visible("11:00") and tab.is_visible("Resume")
+}
+
+test "the game can be played from the keyboard" {
+  tab = open_game()
+  tab.press("4")
+  expect tab.attribute("Old wall", "aria-pressed") == "true"
+  tab.press("p")
+  expect tab.is_visible("Pause")
+  tab.press("r")
+  tab.press("r")
+  wait(2.1s)
+  tab.press("escape")
+  wait(5s)
+  expect tab.count(css(".growth circle")) == 4
+}
+
+test "the season waits while the help is read" {
+  tab = open_game()
+  tab.click("Begin")
+  tab.click("How to play")
+  wait(10s)
+  tab.click("Back to the cliff")
+  expect tab.is_visible("05:00")
+}
+
+test "starting over asks first" {
+  tab = open_saved(routine(until: 5 * 64))
+  tab.click("Start over")
+  tab.click("Cancel")
+  expect tab.is_visible("Day 6 of 28")
+  tab.click("Start over")
+  tab.click("Leave this brood")
+  tab.reload()
+  expect tab.is_visible("Day 1 of 28") and tab.count(css(".growth circle")) == 0
+}
+
+test "the page fits a phone" {
+  tab = open_saved(routine(until: each(9 * 64, 28 * 64)))
+  tab.resize(360, 740)
+  expect not tab.overflows_horizontally(css("html"))
+}
+
+test "clicking about at random breaks nothing" {
+  set_time_limit(120s)
+  tab = open_saved(routine(until: each(0, 28 * 64 - 16)))
+  tab.run_random_steps(40)
+  expect tab.count(css("h1")) == 1
 }

@@ -37,6 +37,10 @@ pub fn toggle_pause() {
   save_time()
 }
 
+pub fn pause() {
+  if @is_playing { toggle_pause() }
+}
+
 pub fn play(move: Move) {
   @season.play(move)
   entries = @saved.value.entries + [Entry { at: @season.now, move }]

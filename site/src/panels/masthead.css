@@ -1,4 +1,4 @@
-header { display: flex; flex-wrap: wrap; align-items: center; gap: 0.5rem 1.75rem; }
+header { display: flex; flex-wrap: wrap; align-items: center; gap: 0.5rem 1.25rem; }
 h1 { margin: 0 auto 0 0; font-size: 1.9rem; letter-spacing: -0.01em; }
 h1 em { color: var(--primary-text); }
 
@@ -6,3 +6,17 @@ h1 em { color: var(--primary-text); }
 .date progress { grid-column: span 2; width: 100%; height: 4px; }
 .weather { display: flex; align-items: center; gap: 0.45rem; min-width: 13.5rem; margin: 0; }
 .play { min-width: 6.6rem; }
+.tools { display: flex; }
+
+@media (max-width: 68rem) {
+  header { justify-content: space-between; column-gap: 0.5rem; }
+  h1 { width: calc(100% - 9rem); font-size: 1.6rem; }
+  .date, .weather, .controls { order: 1; }
+  .date { width: 8.6rem; }
+  .weather { min-width: 12.6rem; gap: 0.3rem; font-size: 0.85rem; }
+}
+
+@media (max-width: 46rem) {
+  .controls { width: 100%; }
+  .play { flex: 1; }
+}

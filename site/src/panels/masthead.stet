@@ -1,8 +1,10 @@
 // The title, the date, the weather and the clock's controls.
 import icons { Icon }
+import widgets/dialog
 import ../game { Pace }
 import ../rules/calendar { season_days, season_ticks }
 import ../rules/weather { Weather }
+import ./help { Help }
 
 pub view Masthead() {
   <header>
@@ -11,6 +13,7 @@ pub view Masthead() {
       <Almanac/>
       <Controls/>
     }
+    <Tools/>
   </header>
 }
 
@@ -54,4 +57,48 @@ view Controls() {
       }
     </div>
   </div>
+}
+
+action ask_to_start_over() {
+  skip if running
+
+  game.pause()
+  detail = "This season and its notebook will be lost."
+  if await dialog.confirm(
+    "Start with a new brood?",
+    detail: detail,
+    accept: "Leave this brood",
+    is_destructive: true,
+  ) {
+    game.start_new_brood()
+  }
+}
+
+view Tools() {
+  var shows_help = false
+
+  fn show_help() {
+    game.pause()
+    @shows_help = true
+  }
+
+  <div class="tools">
+    <button
+      class="ghost icon"
+      aria-label="Start over"
+      data-tip="Start over"
+      on.click={ask_to_start_over()}
+    >
+      <Icon name={icons.rotate_ccw}/>
+    </button>
+    <button
+      class="ghost icon"
+      aria-label="How to play"
+      data-tip="How to play"
+      on.click={show_help()}
+    >
+      <Icon name={icons.circle_question_mark}/>
+    </button>
+  </div>
+  if @shows_help { <Help on.close={@shows_help = false}/> }
 }
