@@ -60,6 +60,16 @@ test "starting over asks first" {
   expect tab.is_visible("Day 1 of 28") and tab.count(css(".growth circle")) == 0
 }
 
+test "sound starts off, and a feeding plays through with it on" {
+  tab = open_game()
+  expect tab.attribute("Sound", "aria-pressed") == "false"
+  tab.click("Sound")
+  tab.click("Begin")
+  wait(2.3s)
+  expect tab.attribute("Sound", "aria-pressed") == "true"
+    and tab.is_visible("The chicks are waiting.")
+}
+
 test "the page fits a phone" {
   tab = open_saved(routine(until: each(9 * 64, 28 * 64)))
   tab.resize(360, 740)

@@ -4,6 +4,7 @@ import widgets/dialog
 import ../game { Pace }
 import ../rules/calendar { season_days, season_ticks }
 import ../rules/weather { Weather }
+import ../sound
 import ./help { Help }
 
 pub view Masthead() {
@@ -83,6 +84,15 @@ view Tools() {
   }
 
   <div class="tools">
+    <button
+      class="ghost icon"
+      aria-label="Sound"
+      data-tip="Sound"
+      aria-pressed={sound.is_on}
+      on.click={sound.toggle()}
+    >
+      <Icon name={if sound.is_on { icons.volume_2 } else { icons.volume_x }}/>
+    </button>
     <button
       class="ghost icon"
       aria-label="Start over"
