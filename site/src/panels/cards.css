@@ -4,6 +4,7 @@ li {
   display: grid;
   align-content: start;
   gap: 0.35rem;
+  container-type: inline-size;
   margin: 0;
   padding: 0.6rem;
   border-radius: 12px;
@@ -17,6 +18,11 @@ div { display: flex; flex-wrap: wrap; align-items: center; justify-content: spac
 .weighed { min-height: 1.4rem; }
 .meter { flex: 1; height: 6px; margin: 0 0.2rem; border-radius: 3px; background: #8883; }
 .meter span { display: block; height: 100%; border-radius: 3px; transition: width 0.4s; }
+
+/* In a narrow card the verdict always takes its own line, so that the cards don't jump. */
+@container (max-width: 11.6rem) {
+  .weighed { flex-direction: column; align-items: start; min-height: 2.7rem; }
+}
 
 @media (max-width: 46rem) {
   .cards { grid-template-columns: 1fr 1fr; }

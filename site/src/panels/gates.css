@@ -9,7 +9,7 @@ button {
   border-radius: 9px;
   background: #443a37;
   color: #f3ecdc;
-  font-size: clamp(0.7rem, 1.48cqw, 0.95rem);
+  font-size: 1.46cqw;
   line-height: 1.15;
   text-align: center;
   transition: background 0.2s, translate 0.2s;

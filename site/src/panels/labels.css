@@ -1,5 +1,5 @@
 .ringed { display: inline-flex; align-items: center; gap: 0.35em; font: 700 1.1rem/1.2 var(--font-heading); }
-.ring { width: 0.75em; height: 0.75em; border: 0.22em solid; border-radius: 50%; }
+.ring { width: 14px; height: 14px; border: 4px solid; border-radius: 50%; }
 
 .verdict {
   width: fit-content;

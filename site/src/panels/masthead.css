@@ -8,7 +8,12 @@ h1 em { color: var(--primary-text); }
 .play { min-width: 6.6rem; }
 .tools { display: flex; }
 
-@media (max-width: 68rem) {
+/* The notebook has its own button, which is only out of reach on a narrow screen. */
+@media (min-width: 68rem) {
+  .rope { display: none; }
+}
+
+@media (max-width: 67.99rem) {
   header { justify-content: space-between; column-gap: 0.5rem; }
   h1 { width: calc(100% - 9rem); font-size: 1.6rem; }
   .date, .weather, .controls { order: 1; }
@@ -17,6 +22,8 @@ h1 em { color: var(--primary-text); }
 }
 
 @media (max-width: 46rem) {
-  .controls { width: 100%; }
+  .controls { flex-wrap: nowrap; width: 100%; }
+  .segmented button { padding-inline: 0.55rem; }
   .play { flex: 1; }
+  .weather { min-width: 0; font-size: 0.78rem; }
 }

@@ -50,6 +50,9 @@ view Controls() {
         if game.season.now == 0 { "Begin" } else { "Resume" }
       }
     </button>
+    <button class="rope" disabled={not game.season.can_rope_down()} on.click={game.rope_down()}>
+      "Rope down"
+    </button>
     <div class="segmented" role="group" aria-label="Speed">
       for pace in Pace.all {
         <button aria-pressed={game.pace == pace} on.click={game.set_pace(pace)}>

@@ -16,4 +16,5 @@
 /* On a phone the nest and the patches go below the picture, so the foot of the cliff is cut off. */
 @media (max-width: 46rem) {
   .landscape { aspect-ratio: 1000 / 385; }
+  .sightline { display: none; }
 }

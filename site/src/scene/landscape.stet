@@ -51,7 +51,7 @@ view Cliff() {
     class="strata"
     d="M 204 262 L 420 276 L 700 262 L 1000 280 M 214 404 L 300 396 M 182 468 L 240 474 L 300 462 M 240 474 l 10 78"
   />
-  <path fill="#2b2427" d="M 178 346 Q 180 302 210 294 Q 244 300 250 346 Z"/>
+  <path fill="#665852" d="M 178 346 Q 180 302 210 294 Q 244 300 250 346 Z"/>
   <path fill="#c2b4a2" d="M 148 345 H 256 l -6 7 H 152 Z"/>
   <path fill="#a27e54" d="M 222 336 h 24 l -4 9 h -16 Z"/>
   <path fill="#5b4130" d="M 158 142 H 1000 V 186 Q 800 194 600 186 T 168 184 Z"/>

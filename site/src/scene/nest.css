@@ -18,6 +18,9 @@ figcaption {
   text-align: center;
 }
 
+.outside { fill: #cfe7f0; transition: fill 1.5s; }
+.wet .outside { fill: #b4bec6; }
+.front { fill: #e6dcc6; font: italic 18px var(--font-heading); text-anchor: end; }
 .cracks { fill: none; stroke: #0002; stroke-width: 2; }
 .wool { fill: #f1e9d6; }
 .twig { fill: none; stroke: #77553a; stroke-width: 3.5; stroke-linecap: round; }
@@ -27,7 +30,7 @@ figcaption {
 .tag rect { fill: #fbf5e6; }
 .wedged rect { stroke: #ffd75e; stroke-width: 7; paint-order: stroke; }
 .tag circle { fill: none; stroke-width: 4; }
-.tag text { fill: #26211f; font-size: 15px; font-weight: 600; text-anchor: middle; }
+.tag text { fill: #26211f; font-size: 16px; font-weight: 600; text-anchor: middle; }
 
 .feeder { animation: land 0.2s ease-out; }
 .morsel { opacity: 0; animation: cross 0.32s linear; }

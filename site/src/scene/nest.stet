@@ -22,7 +22,7 @@ live caption = if @feeder is some(parent) {
 fn x_of(place: Place) -> Int { 280 + 112 * place }
 
 pub view Nest() {
-  <figure class="nest">
+  <figure class="nest" class.wet={game.season.weather() == :wet}>
     <svg viewBox="0 0 700 320" role="img" aria-label="The nest, through a telescope">
       <Cave/>
       if @feeder is some(parent) { <Feeder parent={parent}/> }
@@ -35,6 +35,7 @@ pub view Nest() {
         </g>
       }
       <Twigs/>
+      <text class="front" x="190" y="300">"front of the nest"</text>
       for chick in @chicks { <NameTag chick={chick}/> }
       for chick in @chicks {
         if game.season.last_fed == chick.name { <Morsel chick={chick} key={chick.grubs}/> }
@@ -51,7 +52,7 @@ view Cave() {
       <stop offset="1" stop-color="#85776c"/>
     </linearGradient>
   </defs>
-  <rect width="700" height="320" fill="#cfe7f0"/>
+  <rect class="outside" width="700" height="320"/>
   <rect y="170" width="200" height="150" fill="#4f9db0"/>
   <path fill="url(#cave-light)" d="M 110 0 L 136 60 L 122 110 L 150 170 L 134 320 H 700 V 0 Z"/>
   <path

@@ -1,8 +1,10 @@
 .nestling { fill: currentColor; --noise: 0; --open: 0; }
 .begging { --open: calc(0.45 + 0.7 * var(--noise)); }
 
+/* The delay only applies to going quiet, and keeps a gape open until the grub has reached it. */
 .head, .neck, .wing, .gape, .eye, .bill, .cry {
-  transition: transform 0.22s ease-out, opacity 0.22s;
+  transition: transform 0.2s ease-out, opacity 0.2s;
+  transition-delay: max(0s, (0.3 - var(--noise)) * 0.7s);
 }
 
 .head { transform: translateY(calc(-72px - 66px * var(--noise))) rotate(calc(-14deg * var(--noise))); }

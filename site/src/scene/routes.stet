@@ -7,6 +7,7 @@ import ./point { Point }
 pub const turf_y = 140.0
 pub const cave = Point { x: 212.0, y: 322.0 }
 
+const takeoff = Point { x: 150.0, y: 316.0 }
 const ledge = Point { x: 176.0, y: 345.0 }
 
 pub data Pose { at: Point, faces_left: Bool = false, is_flying: Bool = false }
@@ -54,12 +55,12 @@ fn along_route(patch: Patch, share: F64) -> Point {
   over_sea = Point(-90, 260)
   over_edge = Point(40, -130)
   landing = Point(patch_x(patch), turf_y + 2.0)
-  cave.curving(over_sea, over_edge, share)
+  takeoff.curving(over_sea, over_edge, share)
     .toward(over_sea.curving(over_edge, landing, share), share)
 }
 
-test "a trip starts at the cave and ends on its own patch" {
+test "a trip starts at the ledge and ends on its own patch" {
   parent = Parent.leaving_for(:old_wall)
-  expect pose_of(parent, 0.0) == Pose { at: cave, faces_left: true, is_flying: true }
+  expect pose_of(parent, 0.0) == Pose { at: takeoff, faces_left: true, is_flying: true }
   expect pose_of(parent, 7.0) == Pose { at: Point(751, 142), is_flying: true }
 }
