@@ -29,6 +29,8 @@ pub type Season {
 }
   // Every grub that has been dug up is still in a parent's beak, or has gone to exactly one chick.
   claim @grubs_dug == @parents[0].grubs + @parents[1].grubs + @brood.grubs_eaten()
+  // A visit is over in time for the last meal.
+  claim @rope == :stowed or @now + @rope.ticks_until_clear() < season_ticks
 
 // The season opens as the mother lands with the first beakful, and the father sets out.
 pub fn Season.new(seed: Int) -> Season {
@@ -90,6 +92,9 @@ pub fn Season.tick(edit self) {
 
   claim @rope.ticks_until_clear() >= old @rope.ticks_until_clear() - 1
 
+  // No grub is left in a beak when the season ends.
+  claim if @is_over() and not (old self).is_over() { @brood.grubs_eaten() == @grubs_dug }
+
   if not @is_running() { return }
   @now += 1
   @brood.grow()
@@ -97,6 +102,7 @@ pub fn Season.tick(edit self) {
   if @rope == :stowed {
     @run_errand(0)
     @run_errand(1)
+    if @is_over() { @serve_last_meal() }
   } else {
     @rope = @rope.after_tick()
     if @rope == :at_nest { @notebook.weigh(@brood, @now) }
@@ -119,6 +125,22 @@ fn Season.run_errand(edit self, who: ParentIndex) {
   } else if @parents[who].stage == :waiting and @parents[1 - who].stage != :feeding {
     @begin_feeding(who)
   }
+}
+
+// On the last evening the parents hand over whatever they have, starting with any that's at the
+// nest.
+fn Season.serve_last_meal(edit self) {
+  claim @parents[0].grubs == 0 and @parents[1].grubs == 0
+
+  first: ParentIndex = if @parents[1].stage == :feeding { 1 } else { 0 }
+  @empty_beak(first)
+  @empty_beak(1 - first)
+}
+
+fn Season.empty_beak(edit self, who: ParentIndex) {
+  claim @parents[who].grubs == 0 and @parents[1 - who] == old @parents[1 - who]
+
+  while @parents[who].grubs > 0 { @run_errand(who) }
 }
 
 fn Season.begin_feeding(edit self, who: ParentIndex) {

@@ -78,3 +78,22 @@ test "it's too late to rope down just before the young fly" {
   season.play(:rope_down)
   expect season.rope == :stowed
 }
+
+test "every grub has been eaten by the end of the season" (seed: Int, patch: Patch) {
+  var season = Season(seed)
+  season.play(:toggle(patch))
+  season.pass(28 * 64)
+  expect Name.all.sum(name => season.brood.chick(name).grubs) == season.grubs_dug
+}
+
+test "a player who never leaves the rope starves the brood, but still reaches the end" {
+  var season = Season(1)
+  while not season.is_over() {
+    season.play(:rope_down)
+    season.play(:leave_nest(none))
+    season.tick()
+  }
+
+  expect season.notebook.visits.size == 28 * 64 / 12
+  expect Name.all.all(name => 0 < season.brood.chick(name).condition() < 50)
+}
