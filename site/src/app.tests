@@ -1,5 +1,8 @@
 import test_tabs { css, open_tab, wait }
 import ./playing { open_game, open_saved, routine }
+import ./rules/diary { Diary }
+import ./rules/names { Name }
+import ./rules/weather
 
 with test_tabs
 
@@ -24,6 +27,33 @@ test "an hour passes in a second, or faster, and not at all in a pause" {
   tab.click("Pause")
   wait(5s)
   expect tab.is_visible("11:00") and tab.is_visible("Resume")
+}
+
+test "in the middle of a season, each card has its own chick's figures" {
+  diary = routine(until: 1000)
+  season = diary.replay()
+  tab = open_saved(diary)
+  expect tab.texts(css(".eaten")) == Name.all.map(name => "{season.brood.chick(name).grubs} grubs")
+  expect tab.texts(css(".noise"))
+    == Name.all.map(name => "Noise {season.notebook.recent_noise(name)}")
+
+  // On day 15 the usual weights were 275, 264, 249 and 229 g, so only Pip was under 90%.
+  expect tab.texts(css(".latest"))
+    == ["249 g, day 15", "271 g, day 15", "238 g, day 15", "202 g, day 15"]
+  expect tab.texts(css(".verdict")) == ["Doing well", "Bluffing", "Doing well", "Hungry"]
+}
+
+test "the forecast comes true, and the patches feel it" {
+  eve = (List
+      .filled_by(27, index => index + 1)
+      .first_where(day => weather.on_day(2, day + 1) == :wet))
+    else panic("it never rains")
+  tab = open_saved(Diary { seed: 2, now: eve * 64 - 1 })
+  expect tab.is_visible("Wet tomorrow") and not tab.is_visible("Wet today")
+  tab.click("Resume")
+  wait(1s)
+  expect tab.is_visible("Wet today") and tab.count(css(".rain")) == 1
+  expect tab.texts(css(".beakful"))[0] == "3 ant grubs"
 }
 
 test "the game can be played from the keyboard" {

@@ -47,7 +47,11 @@ pub fn Brood.grubs_eaten(self) -> Int {
 fn Brood.call_at(self, place: Place) -> Noise { @chick(@order[place]).noise }
 
 // All that a parent can tell about the nest.
-pub fn Brood.calls(self) -> [Noise; 4] { [@call_at(0), @call_at(1), @call_at(2), @call_at(3)] }
+pub fn Brood.calls(self) -> [Noise; 4] {
+  claim every place: Place { result[place] == @chicks[Int(@order[place])].noise }
+
+  [@call_at(0), @call_at(1), @call_at(2), @call_at(3)]
+}
 
 // Gives one grub to the chick that the parent chooses, and returns who that was.
 pub fn Brood.feed(edit self, food: Int) -> Name {
@@ -63,7 +67,8 @@ pub fn Brood.feed(edit self, food: Int) -> Name {
 
 // Two nests that look and sound the same get the same choice, however their hunger differs.
 pub proof fn hunger_is_hidden(one: Brood, other: Brood, food: Int) {
-  require one.order == other.order and one.calls() == other.calls()
+  require one.order == other.order
+  require every name: Name { one.chick(name).noise == other.chick(name).noise }
   claim who_is_fed(one, food) == who_is_fed(other, food)
 }
 

@@ -22,6 +22,9 @@ pub fn choose(calls: [Noise; 4]) -> Place {
   // A parent only reaches past a chick for one that's louder.
   claim every nearer in 0..result { calls[nearer] < calls[result] }
 
+  // No place is good enough to beat a call that's more than half as loud again.
+  claim every place: Place { 2 * calls[place] <= 3 * calls[result] }
+
   // A silent chick is never fed while another is asking.
   claim if calls[result] == 0 {
     every place: Place { calls[place] == 0 }

@@ -9,6 +9,8 @@ pub type Rope = stowed | descending(TicksLeft) | at_nest | climbing(TicksLeft)
 
 // How many more ticks will pass before the visitor is gone.
 pub fn Rope.ticks_until_clear(self) -> Size {
+  claim (result == 0) == (self == :stowed)
+
   match self {
     :stowed => 0
     :descending(left) => left + climb_ticks

@@ -34,6 +34,8 @@ pub type Season {
 
 // The season opens as the mother lands with the first beakful, and the father sets out.
 pub fn Season.new(seed: Int) -> Season {
+  claim result.notebook.visits.is_empty() and result.rope == :stowed
+
   var rng = random.new(seed), clifftop = Clifftop()
   brood = Brood(edit rng)
   patch = clifftop.open[0]
@@ -80,6 +82,9 @@ pub fn Season.tick(edit self) {
   } else {
     @notebook.visits == old @notebook.visits
   }
+
+  // Only the player puts the rope out.
+  claim if old @rope == :stowed { @rope == :stowed }
 
   // While the rope is out, no chick is fed and the parents get no nearer to feeding one. It comes
   // in by one tick at a time, so a visit puts the next feeding back by its whole length.
