@@ -62,3 +62,9 @@ test "the bluffing zone begins twenty above honest begging" {
   expect zone(honesty_plot([]), 100, 101, leeway, 100.0)
     == "270.8 72.0 276.7 75.2 276.7 8.0 270.8 8.0"
 }
+
+test "the healthy range runs from 90% to 106% of the usual weight" with test_tabs {
+  // At 20 days the usual weight is 248 g, and a gram is half a unit up from 168.
+  points = open_game().attribute(css(".healthy"), "points") else panic("it isn't drawn")
+  expect points.contains("330.0 36.6 330.0 56.4")
+}
