@@ -15,6 +15,10 @@ pub type Brood {
 }
   // However they jostle, every chick keeps a place in the nest.
   claim every name: Name { @order.has(name) }
+  // There's just one way to get a grub.
+  claim every method except [feed] {
+    every name: Name { @grubs_since(old self, name) == 0 }
+  }
 
 // One chick is born bold enough to become a real bluffer, and it can be any of them.
 pub fn Brood.new(edit rng: Rng) -> Brood {
@@ -44,6 +48,10 @@ pub fn Brood.grubs_eaten(self) -> Int {
   @chicks[0].grubs + @chicks[1].grubs + @chicks[2].grubs + @chicks[3].grubs
 }
 
+pub spec fn Brood.grubs_since(self, earlier: Brood, name: Name) -> Int {
+  @chick(name).grubs - earlier.chick(name).grubs
+}
+
 fn Brood.call_at(self, place: Place) -> Noise { @chick(@order[place]).noise }
 
 // All that a parent can tell about the nest.
@@ -53,9 +61,12 @@ pub fn Brood.calls(self) -> [Noise; 4] {
   [@call_at(0), @call_at(1), @call_at(2), @call_at(3)]
 }
 
+// The chick that a parent would choose now, going by the places and the calls.
+pub spec fn Brood.favorite(self) -> Name { @order[choice.choose(@calls())] }
+
 // Gives one grub to the chick that the parent chooses, and returns who that was.
 pub fn Brood.feed(edit self, food: Int) -> Name {
-  claim result == old @order[choice.choose(old @calls())]
+  claim result == old @favorite()
   claim @chick(result).grubs == (old self).chick(result).grubs + 1
   claim every other: Name { other == result or @chick(other) == (old self).chick(other) }
   claim @grubs_eaten() == old @grubs_eaten() + 1
@@ -123,6 +134,7 @@ pub fn Brood.settle(edit self) {
 
 pub fn Brood.grow(edit self) {
   claim @grubs_eaten() == old @grubs_eaten()
+  claim @order == old @order and @calls() == old @calls()
 
   wedged = @wedged().map(name => Int(name))
   for index, edit chick in @chicks { chick.grow(is_resting: wedged == index) }

@@ -5,7 +5,7 @@ fn new_brood(seed: Int) -> Brood {
 
 test "the chicks hatched on different days, and weigh accordingly" {
   brood = new_brood(1)
-  expect Name.all.map(name => brood.chick(name).weight) == [112_000, 82_000, 56_000, 36_000]
+  expect Name.all.map(name => brood.chick(name).true_weight()) == [112_000, 82_000, 56_000, 36_000]
 }
 
 test "a beakful of many grubs is shared, since a full mouth can't beg" {

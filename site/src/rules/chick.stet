@@ -24,9 +24,9 @@ const trial_noise = 8
 // Weights and food are in milligrams, and the age is in ticks.
 pub type Chick {
   pub readonly age: Size,
-  pub readonly weight: Int,
   pub readonly noise: Noise = 0,
   pub readonly grubs: Int = 0,
+  weight: Int,
   bluff: Bluff = 0,
   undigested: Int = 0,
   energy: Energy = 500,
@@ -41,13 +41,16 @@ pub fn Chick.new(age: Size, boldness: Boldness) -> Chick {
   Chick { age, weight: handbook.usual_milligrams(age), boldness }
 }
 
+// This isn't a public field, so that package.stet can say who may ask for it.
+pub fn Chick.true_weight(self) -> Int { @weight }
+
 pub fn Chick.condition(self) -> Int { handbook.condition(@weight, @age) }
 
 fn Chick.stomach_size(self) -> Int { 6000 + handbook.usual_milligrams(@age) / 20 }
 
 // True hunger, as the noise that an honest chick would make. It comes partly from an empty stomach,
 // and mostly from being underweight.
-pub fn Chick.hunger(self) -> Noise {
+fn Chick.hunger(self) -> Noise {
   emptiness = 30 - 30 * @undigested / @stomach_size()
   (emptiness + (108 - @condition()) * 2).clamp(0, 100)
 }

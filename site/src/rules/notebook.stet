@@ -41,5 +41,5 @@ pub fn Notebook.weigh(edit self, brood: Brood, at: Tick) {
 }
 
 fn Notebook.weighing_of(self, name: Name, brood: Brood) -> Weighing {
-  Weighing { milligrams: brood.chick(name).weight, noise: @recent_noise(name) }
+  Weighing { milligrams: brood.chick(name).true_weight(), noise: @recent_noise(name) }
 }

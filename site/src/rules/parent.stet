@@ -60,6 +60,8 @@ pub fn Parent.step_up_to_nest(edit self) {
 
 pub fn Parent.is_offering(self) -> Bool { @stage == :feeding and @ticks_left == 0 }
 
+pub spec fn Parent.is_about_to_give(self) -> Bool { @stage == :feeding and @ticks_left <= 1 }
+
 // Lets go of one grub. After the last, it leaves for `next_patch`.
 pub fn Parent.give_grub(edit self, next_patch: Patch) {
   require @is_offering()

@@ -29,6 +29,8 @@ pub type Season {
 }
   // Every grub that has been dug up is still in a parent's beak, or has gone to exactly one chick.
   claim @grubs_dug == @parents[0].grubs + @parents[1].grubs + @brood.grubs_eaten()
+  // The parents take turns at the nest.
+  claim @parents[0].stage != :feeding or @parents[1].stage != :feeding
   // A visit is over in time for the last meal.
   claim @rope == :stowed or @now + @rope.ticks_until_clear() < season_ticks
 
@@ -97,6 +99,17 @@ pub fn Season.tick(edit self) {
 
   claim @rope.ticks_until_clear() >= old @rope.ticks_until_clear() - 1
 
+  // A grub that's due goes to the chick that was the favorite as the tick began. The last tick may
+  // have several, and `run_errand` claims that each goes to the favorite of the moment.
+  claim if not @is_over() {
+    every name: Name {
+      @brood.grubs_since(old @brood, name) == (old self).grubs_due_to(name)
+    }
+  }
+
+  // Only the player lifts a chick.
+  claim never uses Brood.lift_to_front
+
   // No grub is left in a beak when the season ends.
   claim if @is_over() and not (old self).is_over() { @brood.grubs_eaten() == @grubs_dug }
 
@@ -117,12 +130,32 @@ pub fn Season.tick(edit self) {
 // Whether the notebook is the earlier one, and then one visit that has the weights as they are now.
 spec fn Season.has_just_weighed(self, earlier: Notebook) -> Bool {
   visit = @notebook.visits.last() else return false
-  @notebook.visits == earlier.visits + [visit]
-    and visit.at == @now
-    and every name: Name { visit.weighing(name).milligrams == @brood.chick(name).weight }
+  @notebook.visits == earlier.visits + [visit] and visit.at == @now and every name: Name {
+    visit.weighing(name).milligrams == @brood.chick(name).true_weight()
+  }
+}
+
+// The parent that will hand over a grub in the next tick.
+spec fn Season.giver(self) -> Parent? {
+  if @rope != :stowed { return none }
+  if @parents[0].is_about_to_give() { return @parents[0] }
+  if @parents[1].is_about_to_give() { @parents[1] } else { none }
+}
+
+spec fn Season.grubs_due_to(self, name: Name) -> Int {
+  if @giver() is not none and name == @brood.favorite() { 1 } else { 0 }
 }
 
 fn Season.run_errand(edit self, who: ParentIndex) {
+  spec is_giving = old @parents[who].is_about_to_give()
+  claim every name: Name {
+    @brood.grubs_since(old @brood, name)
+      == if is_giving and name == old @brood.favorite() { 1 } else { 0 }
+  }
+
+  claim @parents[1 - who] == old @parents[1 - who]
+  claim if @parents[1 - who].stage == :feeding { identical(@brood, old @brood) }
+
   today = @weather()
   @grubs_dug += @parents[who].travel(edit @clifftop, today)
   if @parents[who].is_offering() {
@@ -149,6 +182,8 @@ fn Season.empty_beak(edit self, who: ParentIndex) {
 }
 
 fn Season.begin_feeding(edit self, who: ParentIndex) {
+  proved require @parents[1 - who].stage != :feeding
+
   @parents[who].step_up_to_nest()
   @brood.clamor(edit @rng)
   @notebook.listen(@brood)
