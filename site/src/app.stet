@@ -12,6 +12,7 @@ import ./panels/masthead { Masthead }
 import ./panels/narrator { Narrator }
 import ./panels/weighing { Weighing }
 import ./rules/advice
+import ./rules/flight
 import ./scene/landscape { Landscape }
 import ./scene/nest { Nest }
 
@@ -20,8 +21,8 @@ view Page() {
     <Masthead/>
     <div class="desk">
       <div class="outdoors">
-        if game.season.is_over() {
-          <Finale/>
+        if flight.of_season(game.season) is some(flights) {
+          <Finale flights={flights}/>
         } else {
           <Narrator says={advice.for_now(game.season)}/>
           <Stage/>

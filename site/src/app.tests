@@ -1,7 +1,9 @@
-import test_tabs { css, open_tab, wait }
+import test_tabs { BrowserTab, css, open_tab, wait }
 import ./playing { open_game, open_saved, routine }
+import ./rules/calendar
 import ./rules/diary { Diary }
 import ./rules/names { Name }
+import ./rules/season { true_brood }
 import ./rules/weather
 
 with test_tabs
@@ -33,7 +35,8 @@ test "in the middle of a season, each card has its own chick's figures" {
   diary = routine(until: 1000)
   season = diary.replay()
   tab = open_saved(diary)
-  expect tab.texts(css(".eaten")) == Name.all.map(name => "{season.brood.chick(name).grubs} grubs")
+  expect tab.texts(css(".eaten"))
+    == Name.all.map(name => "{true_brood(season).chick(name).grubs} grubs")
   expect tab.texts(css(".noise"))
     == Name.all.map(name => "Noise {season.notebook.recent_noise(name)}")
 
@@ -41,6 +44,37 @@ test "in the middle of a season, each card has its own chick's figures" {
   expect tab.texts(css(".latest"))
     == ["249 g, day 15", "271 g, day 15", "238 g, day 15", "202 g, day 15"]
   expect tab.texts(css(".verdict")) == ["Doing well", "Bluffing", "Doing well", "Hungry"]
+}
+
+// What the cards say, and how each chick is drawn.
+fn look_of_brood(tab: BrowserTab) -> (List<Text>, List<Text>) {
+  var drawn = List<Text>()
+  for name in Name.all {
+    for attribute in ["class", "style", "transform"] {
+      for selector in [".place.{name.name}", ".{name.name} .nestling"] {
+        // A style's parts come in the order in which they were last set.
+        value = tab.attribute(css(selector), attribute) else continue
+        drawn.push(value.split(';').list().map(part => part.trim()).sorted().join(";"))
+      }
+    }
+  }
+
+  (tab.texts(css(".cards li")), drawn)
+}
+
+fn true_grams(diary: Diary) -> List<Int> {
+  brood = true_brood(diary.replay())
+  Name.all.map(name => brood.chick(name).true_weight() / 1000)
+}
+
+test "the cards and the nest stay the same while only the hidden weights change" {
+  // Each pair of ticks is the start and the end of a wait between two feedings.
+  (start, end) = each((7, 13), (641, 647), (1618, 1628))
+  expect true_grams(routine(until: start)) != true_grams(routine(until: end))
+  before = look_of_brood(open_saved(routine(until: start)))
+  tab = open_saved(routine(until: end))
+  expect tab.is_visible(calendar.time_of(end))
+  expect look_of_brood(tab) == before
 }
 
 test "the forecast comes true, and the patches feel it" {

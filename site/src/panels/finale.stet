@@ -28,9 +28,8 @@ fn commentary(landed: [Flight]) -> Text {
   "{latest.name.label} {latest.landing.story}."
 }
 
-pub view Finale() {
-  live flights = flight.of_brood(game.season.brood)
-  live story = commentary(@flights[..game.flown])
+pub view Finale(flights: [Flight]) {
+  live story = commentary(flights[..game.flown])
 
   // How far the youngster that's in the air has got, from 0 to 1.
   var share = 0.0
@@ -49,7 +48,7 @@ pub view Finale() {
   }
 
   if game.suspect is some(suspect) {
-    if @flights.get(game.flown) is some(next) {
+    if flights.get(game.flown) is some(next) {
       <Narrator says={if fly.running { "{next.name.label} jumps…" } else { @story }}>
         if not fly.running {
           <button class="primary" autofocus on.click={fly(next)}>
@@ -58,7 +57,7 @@ pub view Finale() {
         }
       </Narrator>
     } else {
-      <Narrator says="{@story} {unmasking(@flights, suspect)}">
+      <Narrator says="{@story} {unmasking(flights, suspect)}">
         <button on.click={game.try_again()}>"Try again"</button>
         <button class="primary" on.click={game.start_new_brood()}>"New brood"</button>
       </Narrator>
@@ -71,10 +70,10 @@ pub view Finale() {
     </Narrator>
   }
   <div class="bay">
-    <Bay flights={@flights} progress={F64(game.flown) + @share}/>
-    if game.flown == @flights.size { <Outcome flights={@flights}/> }
+    <Bay flights={flights} progress={F64(game.flown) + @share}/>
+    if game.flown == flights.size { <Outcome flights={flights}/> }
   </div>
-  <FlightCards flights={@flights} landed={game.flown}/>
+  <FlightCards flights={flights} landed={game.flown}/>
 }
 
 view Outcome(flights: [Flight]) {

@@ -1,6 +1,7 @@
 import test_tabs { BrowserTab, css, wait }
 import ../playing { open_saved, routine }
 import ../rules/diary { Diary }
+import ../rules/season { true_brood }
 
 with test_tabs
 
@@ -21,7 +22,7 @@ test "the season ends with a flight for each youngster, and the truth about it" 
   }
 
   // A flight is 5 m, and the cube of the chick's condition over 3,000.
-  expect Name.all.map(name => last_morning.replay().brood.chick(name).condition())
+  expect Name.all.map(name => true_brood(last_morning.replay()).chick(name).condition())
     == [76, 104, 100, 98]
   expect tab.texts(css(".distance"))
     == ["Sandbar, 151 m", "Headland, 379 m", "Headland, 338 m", "Headland, 318 m"]

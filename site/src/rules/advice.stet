@@ -26,6 +26,11 @@ pub fn for_now(season: Season) -> Text {
   lore[(season.day() - 1) % lore.size]
 }
 
+pub proof fn gives_no_weight_away(one: Season, other: Season) {
+  require one.looks_like(other)
+  claim for_now(one) == for_now(other)
+}
+
 fn welcome(season: Season) -> Text {
   first_step = if season.clifftop.open.size == 1 {
     "Open a second feeding patch, and"

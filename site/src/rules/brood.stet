@@ -61,6 +61,12 @@ pub fn Brood.calls(self) -> [Noise; 4] {
   [@call_at(0), @call_at(1), @call_at(2), @call_at(3)]
 }
 
+pub spec fn Brood.looks_like(self, other: Brood) -> Bool {
+  @order == other.order and @wedged_for == other.wedged_for and every name: Name {
+    @chick(name).noise == other.chick(name).noise and @chick(name).grubs == other.chick(name).grubs
+  }
+}
+
 // The chick that a parent would choose now, going by the places and the calls.
 pub spec fn Brood.favorite(self) -> Name { @order[choice.choose(@calls())] }
 

@@ -1,6 +1,8 @@
 // The end of the season: how far each youngster gets on its first flight, and the truth about it.
 import ./brood { Brood }
+import ./calendar { season_ticks }
 import ./names { Name }
+import ./season { Season }
 
 pub table Landing | place: Str | story: Str {
   rocks           | "Rocks"    | "tumbles down to the rocks, and will be fed there for weeks yet"
@@ -21,8 +23,16 @@ pub data Flight { key name: Name, landing: Landing, meters: Int, grubs: Int, blu
 
 pub fn Flight.is_strong(self) -> Bool { @landing is :stack | :headland }
 
+pub fn of_season(season: Season) -> List<Flight>? {
+  // The flights tell the truth about the chicks, so there are none until the last morning.
+  claim (result is none) == (season.now < season_ticks)
+  claim if result is some(flights) { flights.map(flight => flight.name) == Name.all }
+
+  if season.is_over() { of_brood(season.brood) } else { none }
+}
+
 // The eldest goes first.
-pub fn of_brood(brood: Brood) -> List<Flight> {
+fn of_brood(brood: Brood) -> List<Flight> {
   Name.all.map(name => {
     chick = brood.chick(name)
     Flight {

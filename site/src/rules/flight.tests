@@ -1,5 +1,4 @@
 import ./reading
-import ./season { Season }
 import ./wardens
 
 test "a chick's condition decides where it lands" {

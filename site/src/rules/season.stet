@@ -15,10 +15,11 @@ type ParentIndex = Int where 0 <= it <= 1
 // All that the player can do. On leaving the nest, they may put one chick back at the front.
 pub type Move = toggle(Patch) | rope_down | leave_nest(Name?)
 
+// The page can't read `brood`. It has to go by the sightings, the notebook and the first flights.
 pub type Season {
   pub readonly seed: Int,
   pub readonly now: Tick = 0,
-  pub readonly brood: Brood,
+  internal readonly brood: Brood,
   pub readonly parents: [Parent; 2],
   pub readonly clifftop: Clifftop,
   pub readonly grubs_dug: Int,
@@ -58,6 +59,19 @@ pub fn Season.is_running(self) -> Bool { not @is_over() and @rope != :at_nest }
 
 // A visit has to be over before the young fly.
 pub fn Season.can_rope_down(self) -> Bool { @rope == :stowed and @now + visit_ticks < season_ticks }
+
+// Whether two seasons agree in all that the player has seen, heard and written down. The chicks'
+// weights, stomachs, energy and habits may differ.
+pub spec fn Season.looks_like(self, other: Season) -> Bool {
+  @now == other.now
+    and @weather() == other.weather()
+    and @forecast() == other.forecast()
+    and @parents == other.parents
+    and @rope == other.rope
+    and identical(@clifftop, other.clifftop)
+    and identical(@notebook, other.notebook)
+    and @brood.looks_like(other.brood)
+}
 
 // A move that isn't possible just now does nothing.
 pub fn Season.play(edit self, move: Move) {

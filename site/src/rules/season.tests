@@ -2,6 +2,9 @@ fn Season.pass(edit self, ticks: Int) {
   for _ in 0..ticks { @tick() }
 }
 
+// The page's tests compare what it shows with this.
+pub fn true_brood(season: Season) -> Brood { season.brood }
+
 test "the first beakful is handed out one grub at a time" {
   var season = Season(1)
   eaten = List.filled_by(8, _ => {

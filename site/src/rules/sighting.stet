@@ -32,3 +32,8 @@ pub fn chicks(season: Season) -> List<Sighting> {
     is_wedged: season.brood.wedged() == name,
   })
 }
+
+pub proof fn give_no_weight_away(one: Season, other: Season) {
+  require one.looks_like(other)
+  claim chicks(one) == chicks(other) and feeder(one) == feeder(other)
+}
