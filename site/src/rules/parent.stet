@@ -20,6 +20,12 @@ pub type Parent {
 }
   // A parent never comes home with nothing, and never leaves with a grub still in its beak.
   claim (@grubs == 0) == (@stage is :flying_out | :digging)
+  claim @ticks_left <= match @stage {
+    :flying_out | :flying_home => @patch.distance
+    :digging => digging_ticks
+    :waiting => 0
+    :feeding => choosing_ticks
+  }
 
 pub fn Parent.leaving_for(patch: Patch) -> Parent {
   Parent { stage: :flying_out, patch, ticks_left: patch.distance }
@@ -72,5 +78,23 @@ pub fn Parent.give_grub(edit self, next_patch: Patch) {
   } else {
     @grubs -= 1
     @ticks_left = ticks_per_grub
+  }
+}
+
+// How many more ticks of work it needs to have grubs in its beak.
+pub spec fn Parent.ticks_until_laden(self) -> Int {
+  match @stage {
+    :flying_out => max(@ticks_left, 1) + digging_ticks
+    :digging => max(@ticks_left, 1)
+    else => 0
+  }
+}
+
+// How many more it needs to hand over a grub, if its mate isn't in the way.
+pub spec fn Parent.ticks_until_giving(self) -> Int {
+  match @stage {
+    :flying_out | :digging => @ticks_until_laden() + @patch.distance + choosing_ticks
+    :flying_home | :waiting => max(@ticks_left, 1) + choosing_ticks
+    :feeding => max(@ticks_left, 1)
   }
 }

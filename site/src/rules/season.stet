@@ -1,12 +1,13 @@
 // A whole season, one tick at a time. The same seed and the same moves give the same season.
 import random { Rng }
 import ./brood { Brood }
-import ./calendar { Tick, season_ticks }
+import ./calendar { Tick, season_ticks, ticks_per_hour }
 import ./clifftop { Clifftop, Patch }
 import ./names { Name }
 import ./notebook { Notebook }
 import ./parent { Parent }
 import ./rope { Rope, climb_ticks, visit_ticks }
+import ./timetable { next_grub }
 import ./weather { Weather }
 
 // The mother is 0, and the father is 1.
@@ -81,6 +82,25 @@ pub fn Season.play(edit self, move: Move) {
   claim @rope.ticks_until_clear() >= old @rope.ticks_until_clear()
   claim if old @rope == :stowed and @rope != :stowed { @rope.ticks_until_clear() == visit_ticks }
 
+  spec starts_visit = move == :rope_down and old @can_rope_down()
+  claim if not starts_visit { next_grub(self) == next_grub(old self) }
+
+  // A visit puts the next grub back by exactly three hours, if the season has that long left.
+  // Otherwise that grub comes with the last meal, or never.
+  claim if starts_visit {
+    next_grub(old self) is some(due)
+      and if due + 3 * ticks_per_hour <= season_ticks {
+        next_grub(self) == due + 3 * ticks_per_hour
+      } else {
+        next_grub(self) is none or next_grub(self) == season_ticks
+      }
+  }
+
+  // Even on the last evening, no visit is free.
+  claim if starts_visit and next_grub(self) is some(late) {
+    next_grub(old self) is some(due) and due < late
+  }
+
   match move {
     :toggle(patch) => @clifftop.toggle(patch)
     :rope_down => if @can_rope_down() { @rope = :descending(climb_ticks) }
@@ -103,7 +123,7 @@ pub fn Season.tick(edit self) {
   claim if old @rope == :stowed { @rope == :stowed }
 
   // While the rope is out, no chick is fed and the parents get no nearer to feeding one. It comes
-  // in by one tick at a time, so a visit puts the next feeding back by its whole length.
+  // in by one tick at a time.
   claim if old @rope != :stowed { @parents == old @parents and @grubs_dug == old @grubs_dug }
   claim if old @rope != :stowed {
     every name: Name {
@@ -112,6 +132,15 @@ pub fn Season.tick(edit self) {
   }
 
   claim @rope.ticks_until_clear() >= old @rope.ticks_until_clear() - 1
+
+  // The next grub comes just when the timetable says, and until then the timetable doesn't change.
+  claim if old @is_running() {
+    (@brood.grubs_eaten() > old @brood.grubs_eaten()) == (next_grub(old self) == @now)
+  }
+
+  claim if @brood.grubs_eaten() == old @brood.grubs_eaten() {
+    next_grub(self) == next_grub(old self)
+  }
 
   // A grub that's due goes to the chick that was the favorite as the tick began. The last tick may
   // have several, and `run_errand` claims that each goes to the favorite of the moment.
@@ -183,6 +212,7 @@ fn Season.run_errand(edit self, who: ParentIndex) {
 // nest.
 fn Season.serve_last_meal(edit self) {
   claim @parents[0].grubs == 0 and @parents[1].grubs == 0
+  claim @grubs_dug == old @grubs_dug
 
   first: ParentIndex = if @parents[1].stage == :feeding { 1 } else { 0 }
   @empty_beak(first)
@@ -191,6 +221,7 @@ fn Season.serve_last_meal(edit self) {
 
 fn Season.empty_beak(edit self, who: ParentIndex) {
   claim @parents[who].grubs == 0 and @parents[1 - who] == old @parents[1 - who]
+  claim @grubs_dug == old @grubs_dug
 
   while @parents[who].grubs > 0 { @run_errand(who) }
 }

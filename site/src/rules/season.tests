@@ -42,9 +42,10 @@ test "the season stops after 28 days" {
 }
 
 // Lets the season run until a chick is fed, leaving the nest at once if the player gets there.
-fn tick_of_next_grub(take season: Season) -> Int {
+fn tick_of_next_grub(take season: Season) -> Int? {
   eaten = season.brood.grubs_eaten()
   while season.brood.grubs_eaten() == eaten {
+    if season.is_over() { return none }
     season.play(:leave_nest(none))
     season.tick()
   }
@@ -52,13 +53,39 @@ fn tick_of_next_grub(take season: Season) -> Int {
   season.now
 }
 
-test "a visit delays the next grub by exactly three hours" (seed: Int, start: u8, patch: Patch) {
+// When the next grub comes if the player stays on top, and when it comes if they rope down now.
+fn without_and_with_visit(take season: Season) -> (Int, Int?) {
+  undisturbed = tick_of_next_grub(season) else panic("no grub was on its way")
+  season.play(:rope_down)
+  (undisturbed, tick_of_next_grub(season))
+}
+
+test "a visit at any time delays the next grub, by three hours if there are three left" (
+  seed: Int,
+  patch: Patch,
+) {
   var season = Season(seed)
   season.play(:toggle(patch))
-  season.pass(start)
-  undisturbed = tick_of_next_grub(season)
-  season.play(:rope_down)
-  expect tick_of_next_grub(season) == undisturbed + 3 * 4
+  while season.can_rope_down() {
+    (undisturbed, delayed) = without_and_with_visit(season)
+    if undisturbed + 3 * 4 <= 28 * 64 {
+      expect delayed == undisturbed + 3 * 4
+    } else {
+      expect delayed is none or (delayed == 28 * 64 and undisturbed < 28 * 64)
+    }
+
+    season.tick()
+  }
+
+  expect season.now == 28 * 64 - 3 * 4
+}
+
+test "on the last evening, a visit puts the next grub off until the last meal, or for good" {
+  var sooner = Season(0), lost = Season(5)
+  sooner.pass(1776)
+  lost.pass(1776)
+  expect without_and_with_visit(sooner) == (1786, some(1792))
+  expect without_and_with_visit(lost).1 is none
 }
 
 test "the chicks are weighed once, on reaching the nest, where the clock stops" {
