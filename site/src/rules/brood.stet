@@ -15,9 +15,11 @@ pub type Brood {
 }
   // However they jostle, every chick keeps a place in the nest.
   claim every name: Name { @order.has(name) }
-  // There's just one way to get a grub.
+  // There's just one way to get a grub, or any food.
   claim every method except [feed] {
-    every name: Name { @grubs_since(old self, name) == 0 }
+    every name: Name {
+      @grubs_since(old self, name) == 0 and @chick(name).has_had_no_food((old self).chick(name))
+    }
   }
 
 // One chick is born bold enough to become a real bluffer, and it can be any of them.
@@ -52,6 +54,13 @@ pub spec fn Brood.grubs_since(self, earlier: Brood, name: Name) -> Int {
   @chick(name).grubs - earlier.chick(name).grubs
 }
 
+pub spec fn Brood.has_had_no_food_but_grubs(self, earlier: Brood) -> Bool {
+  every name: Name {
+    grubs = @grubs_since(earlier, name)
+    grubs > 0 or (grubs == 0 and @chick(name).has_had_no_food(earlier.chick(name)))
+  }
+}
+
 fn Brood.call_at(self, place: Place) -> Noise { @chick(@order[place]).noise }
 
 // All that a parent can tell about the nest.
@@ -71,9 +80,10 @@ pub spec fn Brood.looks_like(self, other: Brood) -> Bool {
 pub spec fn Brood.favorite(self) -> Name { @order[choice.choose(@calls())] }
 
 // Gives one grub to the chick that the parent chooses, and returns who that was.
-pub fn Brood.feed(edit self, food: Int) -> Name {
+pub fn Brood.feed(edit self, food: Size) -> Name {
   claim result == old @favorite()
   claim @chick(result).grubs == (old self).chick(result).grubs + 1
+  claim @chick(result).has_swallowed((old self).chick(result), food)
   claim every other: Name { other == result or @chick(other) == (old self).chick(other) }
   claim @grubs_eaten() == old @grubs_eaten() + 1
 
@@ -83,13 +93,13 @@ pub fn Brood.feed(edit self, food: Int) -> Name {
 }
 
 // Two nests that look and sound the same get the same choice, however their hunger differs.
-pub proof fn hunger_is_hidden(one: Brood, other: Brood, food: Int) {
+pub proof fn hunger_is_hidden(one: Brood, other: Brood, food: Size) {
   require one.order == other.order
   require every name: Name { one.chick(name).noise == other.chick(name).noise }
   claim who_is_fed(one, food) == who_is_fed(other, food)
 }
 
-spec fn who_is_fed(brood: Brood, food: Int) -> Name {
+spec fn who_is_fed(brood: Brood, food: Size) -> Name {
   var fed = brood
   fed.feed(food)
 }

@@ -36,6 +36,9 @@ pub type Chick {
   feedings: Int = 0,
   total_bluff: Int = 0,
 }
+  claim @weight > 0 and @undigested >= 0
+  // A chick gets food only by swallowing it.
+  claim every method except [swallow] { @has_had_no_food(old self) }
 
 pub fn Chick.new(age: Size, boldness: Boldness) -> Chick {
   Chick { age, weight: handbook.usual_milligrams(age), boldness }
@@ -46,7 +49,22 @@ pub fn Chick.true_weight(self) -> Int { @weight }
 
 pub fn Chick.condition(self) -> Int { handbook.condition(@weight, @age) }
 
-fn Chick.stomach_size(self) -> Int { 6000 + handbook.usual_milligrams(@age) / 20 }
+fn Chick.stomach_size(self) -> Int {
+  claim result >= 6000
+
+  6000 + handbook.usual_milligrams(@age) / 20
+}
+
+// Whether all of this food has gone into its stomach, or else enough to fill it.
+pub spec fn Chick.has_swallowed(self, earlier: Chick, food: Int) -> Bool {
+  @undigested == min(earlier.undigested + food, earlier.stomach_size())
+    and @weight == earlier.weight
+}
+
+// Whether its stomach is no fuller, and any weight that it has put on came out of its stomach.
+pub spec fn Chick.has_had_no_food(self, earlier: Chick) -> Bool {
+  @undigested <= earlier.undigested and @weight + @undigested <= earlier.weight + earlier.undigested
+}
 
 // True hunger, as the noise that an honest chick would make. It comes partly from an empty stomach,
 // and mostly from being underweight.
@@ -68,6 +86,7 @@ fn Chick.loudest(self) -> Noise {
 pub fn Chick.beg(edit self, is_trying_louder: Bool) {
   claim @noise <= old @energy / 5
   claim @energy == old @energy - 2 * @noise
+  claim @undigested == old @undigested
 
   trial = if is_trying_louder { trial_noise } else { -trial_noise }
   @noise = (@hunger() + @bluff + trial).clamp(0, @loudest())
@@ -83,7 +102,9 @@ pub fn Chick.average_bluff(self) -> Int { @total_bluff / max(@feedings, 1) }
 
 // A chick with its mouth full is much quieter, which gives the others a chance at the next grub.
 // Whatever its stomach can't hold passes through, and does it no good.
-pub fn Chick.swallow(edit self, food: Int) {
+pub fn Chick.swallow(edit self, food: Size) {
+  claim @has_swallowed(old self, food)
+
   @grubs += 1
   @undigested = min(@undigested + food, @stomach_size())
   @noise /= 5
@@ -100,6 +121,9 @@ pub fn Chick.learn(edit self) {
 
 // Lives for one tick. A chick that's resting doesn't have to fight for its place.
 pub fn Chick.grow(edit self, is_resting: Bool = false) {
+  // What leaves its stomach becomes weight, less the little that it burns.
+  claim @weight >= old @weight + (old @undigested - @undigested) - old @weight / (8 * ticks_per_day)
+
   digested = min(@undigested, @appetite())
   @undigested -= digested
   @weight += digested - @upkeep()

@@ -9,6 +9,8 @@ const grams_by_row: List<Int> = [
 ]
 
 pub fn usual_milligrams(age: Size) -> Int {
+  claim result > 0
+
   last_row = grams_by_row.size - 1
   before = grams_by_row[min(age / ticks_per_row, last_row)]
   after = grams_by_row[min(age / ticks_per_row + 1, last_row)]

@@ -26,6 +26,8 @@ pub type Parent {
     :waiting => 0
     :feeding => choosing_ticks
   }
+  // A parent keeps its patch until its beak is empty, so its grubs stay the kind that it dug up.
+  claim every method { @grubs == 0 or @patch == old @patch }
 
 pub fn Parent.leaving_for(patch: Patch) -> Parent {
   Parent { stage: :flying_out, patch, ticks_left: patch.distance }
@@ -40,6 +42,7 @@ pub fn Parent.home_from(patch: Patch, grubs: Size) -> Parent {
 // Goes on with the trip for one tick, and returns how many grubs it dug up.
 pub fn Parent.travel(edit self, edit clifftop: Clifftop, weather: Weather) -> Size {
   claim @grubs == old @grubs + result
+  claim before Clifftop.dig(_, patch) { patch == old @patch }
 
   @ticks_left = max(@ticks_left - 1, 0)
   if @ticks_left > 0 { return 0 }

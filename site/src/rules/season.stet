@@ -150,6 +150,10 @@ pub fn Season.tick(edit self) {
     }
   }
 
+  // A chick that gets no grub gets no food, and every grub comes by a parent's errand.
+  claim @brood.has_had_no_food_but_grubs(old @brood)
+  claim never uses Brood.feed except [Season.run_errand]
+
   // Only the player lifts a chick.
   claim never uses Brood.lift_to_front
 
@@ -191,10 +195,18 @@ spec fn Season.grubs_due_to(self, name: Name) -> Int {
 
 fn Season.run_errand(edit self, who: ParentIndex) {
   spec is_giving = old @parents[who].is_about_to_give()
+  spec favorite = old @brood.favorite()
+  spec food = old @parents[who].patch.food
   claim every name: Name {
-    @brood.grubs_since(old @brood, name)
-      == if is_giving and name == old @brood.favorite() { 1 } else { 0 }
+    @brood.grubs_since(old @brood, name) == if is_giving and name == favorite { 1 } else { 0 }
   }
+
+  // The chosen chick gets the food in this parent's kind of grub, and the others get none.
+  claim if is_giving {
+    @brood.chick(favorite).has_swallowed((old self).brood.chick(favorite), food)
+  }
+
+  claim @brood.has_had_no_food_but_grubs(old @brood)
 
   claim @parents[1 - who] == old @parents[1 - who]
   claim if @parents[1 - who].stage == :feeding { identical(@brood, old @brood) }
@@ -213,6 +225,7 @@ fn Season.run_errand(edit self, who: ParentIndex) {
 fn Season.serve_last_meal(edit self) {
   claim @parents[0].grubs == 0 and @parents[1].grubs == 0
   claim @grubs_dug == old @grubs_dug
+  claim @brood.has_had_no_food_but_grubs(old @brood)
 
   first: ParentIndex = if @parents[1].stage == :feeding { 1 } else { 0 }
   @empty_beak(first)
@@ -222,6 +235,7 @@ fn Season.serve_last_meal(edit self) {
 fn Season.empty_beak(edit self, who: ParentIndex) {
   claim @parents[who].grubs == 0 and @parents[1 - who] == old @parents[1 - who]
   claim @grubs_dug == old @grubs_dug
+  claim @brood.has_had_no_food_but_grubs(old @brood)
 
   while @parents[who].grubs > 0 { @run_errand(who) }
 }
