@@ -46,6 +46,12 @@ pub fn Brood.wedged(self) -> Name? {
   if @wedged_for > 0 { @order[0] } else { none }
 }
 
+// Whether the wedge has worn by just this many feedings, and kept its chick in front if it lasted.
+pub spec fn Brood.wedge_has_held(self, earlier: Brood, feedings: Int) -> Bool {
+  @wedged_for == max(earlier.wedged_for - feedings, 0)
+    and (feedings > earlier.wedged_for or @order[0] == earlier.order[0])
+}
+
 pub fn Brood.grubs_eaten(self) -> Int {
   @chicks[0].grubs + @chicks[1].grubs + @chicks[2].grubs + @chicks[3].grubs
 }
@@ -151,6 +157,7 @@ pub fn Brood.settle(edit self) {
 pub fn Brood.grow(edit self) {
   claim @grubs_eaten() == old @grubs_eaten()
   claim @order == old @order and @calls() == old @calls()
+  claim if @wedged_for > 0 { @chick(@order[0]).has_rested((old self).chick(@order[0])) }
 
   wedged = @wedged().map(name => Int(name))
   for index, edit chick in @chicks { chick.grow(is_resting: wedged == index) }

@@ -131,6 +131,11 @@ pub fn Chick.grow(edit self, is_resting: Bool = false) {
   @age += 1
 }
 
+// Whether it has got its breath back as fast as any chick can, for one tick.
+pub spec fn Chick.has_rested(self, earlier: Chick) -> Bool {
+  @energy == min(earlier.energy + best_recovery, 500)
+}
+
 // Staying warm burns an eighth of a chick's weight in a day. A thin one lies still and burns less.
 fn Chick.upkeep(self) -> Int {
   liveliness = (2 * @condition() - 100).clamp(20, 100)

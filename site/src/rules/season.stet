@@ -35,6 +35,11 @@ pub type Season {
   claim @parents[0].stage != :feeding or @parents[1].stage != :feeding
   // A visit is over in time for the last meal.
   claim @rope == :stowed or @now + @rope.ticks_until_clear() < season_ticks
+  // Unless the player lifts another, a lifted chick keeps the front until its feedings are used up.
+  // Each counts as a parent steps up, so the rest of a beakful that a visit interrupted is extra.
+  claim every method except [play] {
+    @brood.wedge_has_held(old @brood, Parent.step_up_to_nest.calls.size)
+  }
 
 // The season opens as the mother lands with the first beakful, and the father sets out.
 pub fn Season.new(seed: Int) -> Season {
@@ -81,6 +86,13 @@ pub fn Season.play(edit self, move: Move) {
   claim @parents == old @parents and @notebook.visits == old @notebook.visits
   claim @rope.ticks_until_clear() >= old @rope.ticks_until_clear()
   claim if old @rope == :stowed and @rope != :stowed { @rope.ticks_until_clear() == visit_ticks }
+
+  // A chick that's lifted has the front for eight feedings, and no other move touches the nest.
+  claim if move is :leave_nest(some(name)) and old @rope == :at_nest {
+    @brood.order[0] == name and @brood.wedged_for == 8
+  } else {
+    identical(@brood, old @brood)
+  }
 
   spec starts_visit = move == :rope_down and old @can_rope_down()
   claim if not starts_visit { next_grub(self) == next_grub(old self) }

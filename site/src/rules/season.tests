@@ -102,6 +102,62 @@ test "the chicks are weighed once, on reaching the nest, where the clock stops" 
   expect season.brood.order[0] == :pip
 }
 
+fn Season.visit(edit self, lifted: Name?) {
+  @play(:rope_down)
+  @pass(6)
+  @play(:leave_nest(lifted))
+  @pass(6)
+}
+
+// Runs until a parent has given the last grub of a beakful, and returns who was in front for it.
+fn Season.finish_beakful(edit self) -> Name {
+  loop {
+    front = @brood.order[0]
+    feeder = @parents.find_where(parent => parent.stage == :feeding)
+    if not @is_running() { panic("the season stopped") }
+    @tick()
+    if feeder is some(who) and @parents[who].grubs == 0 { return front }
+  }
+}
+
+test "a lifted chick keeps the front for eight whole beakfuls, after any that was interrupted" (
+  seed: Int,
+  start: u8,
+  patch: Patch,
+  lifted: Name,
+) {
+  var season = Season(seed)
+  season.play(:toggle(patch))
+  season.pass(each(0, 700, 1300) + Int(start))
+  interrupted = season.parents.count(parent => parent.stage == :feeding)
+  season.visit(lifted)
+  for _ in 0..interrupted + 8 { expect season.finish_beakful() == lifted }
+
+  expect season.brood.wedged() is none
+}
+
+test "Pip, lifted after a beakful's first grub, is pushed back as the ninth new one begins" {
+  var season = Season(1)
+  season.pass(3)
+  season.visit(:pip)
+  expect season.brood.grubs_eaten() == 1 and season.parents[0].grubs == 2
+  for _ in 0..1 + 8 { expect season.finish_beakful() == :pip }
+
+  expect season.finish_beakful() != :pip
+}
+
+test "a second visit leaves the lifted chick in front, unless it lifts another" {
+  var season = Season(1)
+  season.visit(:pip)
+  for _ in 0..1 + 3 { _ = season.finish_beakful() }
+
+  (lifted, front, beakfuls) = each<(Name?, Name, Int)>((none, :pip, 5), (:tegen, :tegen, 8))
+  season.visit(lifted)
+  for _ in 0..beakfuls { expect season.finish_beakful() == front }
+
+  expect season.brood.wedged() is none
+}
+
 test "it's too late to rope down just before the young fly" {
   var season = Season(1)
   season.pass(28 * 64 - 12)
