@@ -157,6 +157,7 @@ pub fn Brood.settle(edit self) {
 pub fn Brood.grow(edit self) {
   claim @grubs_eaten() == old @grubs_eaten()
   claim @order == old @order and @calls() == old @calls()
+  claim every name: Name { @chick(name).age == (old self).chick(name).age + 1 }
   claim if @wedged_for > 0 { @chick(@order[0]).has_rested((old self).chick(@order[0])) }
 
   wedged = @wedged().map(name => Int(name))

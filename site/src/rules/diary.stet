@@ -20,6 +20,8 @@ pub data Diary {
 pub Diary is Json
 
 pub fn Diary.replay(self) -> Season {
+  claim terminates
+
   var season = Season(@seed)
   for entry in @entries {
     run_until(edit season, entry.at)

@@ -31,6 +31,8 @@ pub type Season {
 }
   // Every grub that has been dug up is still in a parent's beak, or has gone to exactly one chick.
   claim @grubs_dug == @parents[0].grubs + @parents[1].grubs + @brood.grubs_eaten()
+  // The charts work out a chick's age from the date, and that is its true age.
+  claim every name: Name { @brood.chick(name).age == name.age_at(@now) }
   // The parents take turns at the nest.
   claim @parents[0].stage != :feeding or @parents[1].stage != :feeding
   // A visit is over in time for the last meal.
@@ -124,6 +126,15 @@ pub fn Season.play(edit self, move: Move) {
 }
 
 pub fn Season.tick(edit self) {
+  // The clock stops at the nest and on the last morning, and nowhere else.
+  claim if old @rope == :at_nest or old @now == season_ticks {
+    identical(self, old self)
+  } else {
+    @now == old @now + 1
+  }
+
+  claim terminates
+
   // Weights are written down only on reaching the nest, and they're the chicks' true weights.
   claim if old @rope != :at_nest and @rope == :at_nest {
     @has_just_weighed(old @notebook)
@@ -220,6 +231,15 @@ fn Season.run_errand(edit self, who: ParentIndex) {
 
   claim @brood.has_had_no_food_but_grubs(old @brood)
 
+  // Any other parent gets one tick further, unless it has to wait for its mate.
+  claim if not is_giving {
+    @parents[who].ticks_until_laden() == max(old @parents[who].ticks_until_laden() - 1, 0)
+  }
+
+  claim if not is_giving and @parents[1 - who].stage != :feeding {
+    @parents[who].ticks_until_giving() == old @parents[who].ticks_until_giving() - 1
+  }
+
   claim @parents[1 - who] == old @parents[1 - who]
   claim if @parents[1 - who].stage == :feeding { identical(@brood, old @brood) }
 
@@ -245,11 +265,16 @@ fn Season.serve_last_meal(edit self) {
 }
 
 fn Season.empty_beak(edit self, who: ParentIndex) {
+  proved require @parents[1 - who].stage != :feeding
   claim @parents[who].grubs == 0 and @parents[1 - who] == old @parents[1 - who]
   claim @grubs_dug == old @grubs_dug
   claim @brood.has_had_no_food_but_grubs(old @brood)
 
-  while @parents[who].grubs > 0 { @run_errand(who) }
+  while @parents[who].grubs > 0 {
+    decreases (@parents[who].grubs, @parents[who].ticks_until_giving())
+
+    @run_errand(who)
+  }
 }
 
 fn Season.begin_feeding(edit self, who: ParentIndex) {
@@ -269,6 +294,8 @@ fn Season.hand_over_grub(edit self, who: ParentIndex) {
 
 // When two patches are open, the parents take one each.
 fn Season.patch_for(self, who: ParentIndex) -> Patch {
+  claim @clifftop.open.has(result)
+
   taken = @parents[1 - who].patch
   @clifftop.open.last_where(patch => patch != taken) else taken
 }
