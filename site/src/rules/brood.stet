@@ -15,6 +15,8 @@ pub type Brood {
 }
   // However they jostle, every chick keeps a place in the nest.
   claim every name: Name { @order.has(name) }
+  // Chicks change places only by jostling or being lifted, and never at a parent's whim.
+  claim every pub method except [clamor, lift_to_front] { @order == old @order }
   // There's just one way to get a grub, or any food.
   claim every method except [feed] {
     every name: Name {

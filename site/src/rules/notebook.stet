@@ -1,6 +1,7 @@
 // The warden's notebook, which has all that the player knows about the chicks.
 import ./brood { Brood }
 import ./calendar { Tick }
+import ./chick { Chick }
 import ./choice { Noise }
 import ./names { Name }
 
@@ -18,6 +19,10 @@ pub fn Notebook.new() -> Notebook { Notebook {} }
 
 // Begging carries to the clifftop, so hearing it takes no visit.
 pub fn Notebook.listen(edit self, brood: Brood) {
+  claim never uses Chick.true_weight
+  claim @heard.last() is some(latest)
+    and every name: Name { latest[Int(name)] == brood.chick(name).noise }
+
   var calls: [Noise; 4] = [0; 4]
   for name in Name.all { calls[Int(name)] = brood.chick(name).noise }
 

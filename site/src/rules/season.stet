@@ -37,6 +37,10 @@ pub type Season {
   claim @parents[0].stage != :feeding or @parents[1].stage != :feeding
   // A visit is over in time for the last meal.
   claim @rope == :stowed or @now + @rope.ticks_until_clear() < season_ticks
+  // A chick that gets no grub gets no food.
+  claim every method { @brood.has_had_no_food_but_grubs(old @brood) }
+  // Weights are written down only when `tick` says.
+  claim every method except [tick] { @notebook.visits == old @notebook.visits }
   // Unless the player lifts another, a lifted chick keeps the front until its feedings are used up.
   // Each counts as a parent steps up, so the rest of a beakful that a visit interrupted is extra.
   claim every method except [play] {
@@ -173,8 +177,7 @@ pub fn Season.tick(edit self) {
     }
   }
 
-  // A chick that gets no grub gets no food, and every grub comes by a parent's errand.
-  claim @brood.has_had_no_food_but_grubs(old @brood)
+  // Every grub comes by a parent's errand.
   claim never uses Brood.feed except [Season.run_errand]
 
   // Only the player lifts a chick.
@@ -224,14 +227,12 @@ fn Season.run_errand(edit self, who: ParentIndex) {
     @brood.grubs_since(old @brood, name) == if is_giving and name == favorite { 1 } else { 0 }
   }
 
-  // The chosen chick gets the food in this parent's kind of grub, and the others get none.
+  // The chosen chick gets the food in this parent's kind of grub.
   claim if is_giving {
     @brood.chick(favorite).has_swallowed((old self).brood.chick(favorite), food)
   }
 
-  claim @brood.has_had_no_food_but_grubs(old @brood)
-
-  // Any other parent gets one tick further, unless it has to wait for its mate.
+  // A parent that isn't giving gets one tick further, unless it has to wait for its mate.
   claim if not is_giving {
     @parents[who].ticks_until_laden() == max(old @parents[who].ticks_until_laden() - 1, 0)
   }
@@ -257,7 +258,6 @@ fn Season.run_errand(edit self, who: ParentIndex) {
 fn Season.serve_last_meal(edit self) {
   claim @parents[0].grubs == 0 and @parents[1].grubs == 0
   claim @grubs_dug == old @grubs_dug
-  claim @brood.has_had_no_food_but_grubs(old @brood)
 
   first: ParentIndex = if @parents[1].stage == :feeding { 1 } else { 0 }
   @empty_beak(first)
@@ -268,7 +268,6 @@ fn Season.empty_beak(edit self, who: ParentIndex) {
   proved require @parents[1 - who].stage != :feeding
   claim @parents[who].grubs == 0 and @parents[1 - who] == old @parents[1 - who]
   claim @grubs_dug == old @grubs_dug
-  claim @brood.has_had_no_food_but_grubs(old @brood)
 
   while @parents[who].grubs > 0 {
     decreases (@parents[who].grubs, @parents[who].ticks_until_giving())
