@@ -50,6 +50,7 @@ pub type Season {
 // The season opens as the mother lands with the first beakful, and the father sets out.
 pub fn Season.new(seed: Int) -> Season {
   claim result.notebook.visits.is_empty() and result.rope == :stowed
+  claim every Clifftop.dig(_, dug) returned _ { dug == result.parents[0].patch }
 
   var rng = random.new(seed), clifftop = Clifftop()
   brood = Brood(edit rng)
