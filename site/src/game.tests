@@ -1,5 +1,6 @@
+import json
 import test_tabs { becomes_true, css, wait }
-import ./playing { climb_down, open_game }
+import ./playing { climb_down, open_game, open_saved, routine }
 
 with test_tabs
 
@@ -40,6 +41,14 @@ test "two tabs share one season, and only the last to be used runs its clock" {
   wait(1s)
   expect first.is_visible("10:00") and first.attribute("Dunes", "aria-pressed") == "true"
   expect first.screen() == second.screen()
+}
+
+test "a tab that slept while another played on doesn't put the season back" {
+  tab = open_saved(routine(until: 64))
+  tab.store(:local, "season", json.encode(routine(until: 20 * 64)), is_heard: false)
+  tab.click("Resume")
+  tab.reload()
+  expect tab.texts(css(".date strong")) == ["Day 21 of 28"]
 }
 
 test "a damaged save gives a new season" {
