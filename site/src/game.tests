@@ -1,6 +1,7 @@
 import json
 import test_tabs { becomes_true, css, wait }
 import ./playing { climb_down, open_game, open_saved, routine }
+import ./rules/diary { Diary }
 
 with test_tabs
 
@@ -49,6 +50,49 @@ test "a tab that slept while another played on doesn't put the season back" {
   tab.click("Resume")
   tab.reload()
   expect tab.texts(css(".date strong")) == ["Day 21 of 28"]
+}
+
+const second_day = routine(until: 64)
+const last_morning = routine(until: 28 * 64)
+
+test "whatever is done in a tab that missed a save, it keeps that save and shows it" {
+  // Each row has the season, the clicks before the missed save, and the clicks after it.
+  (start, before, after) = each<(Diary, List<Text>, List<Text>)>(
+    (second_day, [], ["Resume"]),
+    (second_day, ["Resume"], []),
+    (second_day, ["Resume"], ["Pause"]),
+    (second_day, [], ["Ant bank"]),
+    (second_day, [], ["Rope down and weigh"]),
+    (second_day, [], ["Start over", "Leave this brood"]),
+    (Diary { ..routine(until: 128), now: 134 }, [], ["Pip in front"]),
+    (last_morning, [], ["Jago"]),
+    (last_morning, ["Jago"], ["Let Morwen fly"]),
+    (Diary { ..last_morning, suspect: :pip, flown: 4 }, [], ["Try again"]),
+    (Diary { ..last_morning, suspect: :pip, flown: 4 }, [], ["New brood"]),
+  )
+
+  tab = open_saved(start)
+  for button in before { tab.click(button) }
+
+  newer = json.encode(Diary { ..routine(until: 300), seed: 5 })
+  tab.store(:local, "season", newer, is_heard: false)
+  for button in after { tab.click(button) }
+
+  wait(6s)
+  expect tab.stored(:local, "season") == newer
+  expect tab.is_visible("Day 5 of 28") and tab.is_visible("16:00") and tab.is_visible("Resume")
+}
+
+test "a season goes on while storage is full, and is all saved once there's room" {
+  tab = open_saved(second_day)
+  tab.set_storage_full(true)
+  climb_down(tab)
+  tab.click("Pip in front")
+  wait(3s)
+  tab.set_storage_full(false)
+  tab.click("Pause")
+  tab.reload()
+  expect tab.count(css(".growth circle")) == 4 and tab.texts(css(".wedged")) == ["Pip"]
 }
 
 test "a damaged save gives a new season" {
