@@ -16,6 +16,9 @@ import ./rules/flight
 import ./scene/landscape { Landscape }
 import ./scene/nest { Nest }
 
+// Every save goes by the one function that looks for a newer season first.
+claim never uses Storage.set except [game.save]
+
 view Page() {
   <main class.paused={not game.is_playing} on.keydown={keys.press(event)}>
     <Masthead/>

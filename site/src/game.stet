@@ -44,33 +44,40 @@ pub fn pause() {
 pub fn play(move: Move) {
   @season.play(move)
   entries = @saved.value.entries + [Entry { at: @season.now, move }]
-  @saved.set(Diary { ..@saved.value, now: @season.now, entries })
+  save(Diary { ..@saved.value, now: @season.now, entries })
 }
 
 // The climb takes time, so this also starts the clock.
 pub fn rope_down() {
   if not @season.can_rope_down() { return }
-  play(:rope_down)
   @is_playing = true
+  play(:rope_down)
 }
 
-pub fn accuse(name: Name) { @saved.set(Diary { ..@saved.value, suspect: name }) }
+pub fn accuse(name: Name) { save(Diary { ..@saved.value, suspect: name }) }
 
 pub fn note_landing(name: Name) {
   // Another tab may have gone further, or started over, while this one was in the air.
   if @suspect is none or @flown != Int(name) { return }
-  @saved.set(Diary { ..@saved.value, flown: @flown + 1 })
+  save(Diary { ..@saved.value, flown: @flown + 1 })
 }
 
 pub fn start_new_brood() { start(new_seed()) }
 pub fn try_again() { start(@season.seed) }
 
 fn start(seed: Int) {
-  @saved.set(Diary { seed })
+  save(Diary { seed })
   load()
 }
 
-fn save_time() { @saved.set(Diary { ..@saved.value, now: @season.now }) }
+fn save_time() { save(Diary { ..@saved.value, now: @season.now }) }
+
+// A tab that was asleep may not have heard another's saves. It then takes up the newer season, and
+// drops its own change.
+fn save(diary: Diary) {
+  known = @saved.value
+  @saved.change(newest => if newest == known { newest = copy diary })
+}
 
 // This also runs when the season is played in another tab, so that only one of them keeps time.
 fn load() {

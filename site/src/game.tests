@@ -64,6 +64,7 @@ test "whatever is done in a tab that missed a save, it keeps that save and shows
     (second_day, [], ["Ant bank"]),
     (second_day, [], ["Rope down and weigh"]),
     (second_day, [], ["Start over", "Leave this brood"]),
+    (Diary { ..routine(until: 128), now: 133 }, ["4×", "Resume"], []),
     (Diary { ..routine(until: 128), now: 134 }, [], ["Pip in front"]),
     (last_morning, [], ["Jago"]),
     (last_morning, ["Jago"], ["Let Morwen fly"]),
@@ -95,11 +96,28 @@ test "a season goes on while storage is full, and is all saved once there's room
   expect tab.count(css(".growth circle")) == 4 and tab.texts(css(".wedged")) == ["Pip"]
 }
 
+test "a season can be finished, and another begun, while storage is full" {
+  tab = open_saved(last_morning)
+  tab.set_storage_full(true)
+  tab.click("Jago")
+  tab.click("Let Morwen fly")
+  wait(6s)
+  expect tab.is_visible("Let Jago fly")
+
+  tab.click("Start over")
+  tab.click("Leave this brood")
+  expect tab.is_visible("Begin")
+}
+
 test "a damaged save gives a new season" {
   tab = open_game()
   tab.store(:local, "season", `{"seed":1,"now":99999}`)
   tab.reload()
   expect tab.is_visible("Day 1 of 28") and tab.is_visible("Begin")
+
+  tab.click("Dunes")
+  tab.reload()
+  expect tab.attribute("Dunes", "aria-pressed") == "true"
 }
 
 test "the season doesn't run on while its tab is hidden" {
