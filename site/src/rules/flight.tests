@@ -1,4 +1,4 @@
-import ./reading
+import ./reading { Verdict }
 import ./wardens
 
 test "a chick's condition decides where it lands" {
@@ -32,4 +32,15 @@ test "the chick that's most often in the chart's bluffing zone is nearly always 
   }
 
   expect revealed >= 27
+}
+
+fn times_found(played: Season, name: Name, verdict: Verdict) -> Int {
+  reading.history(played.notebook.visits, name).count(found => found.verdict() == verdict)
+}
+
+test "in a lean season, the plump and loud chick is the bluffer, and not one too tired to ask" {
+  played = wardens.poor_farmer.play(151)
+  expect Name.all.map(name => times_found(played, name, :bluffing)) == [12, 0, 0, 0]
+  expect times_found(played, :jago, :spent) == 10
+  expect biggest_bluffers(of_brood(played.brood)) == [:morwen]
 }

@@ -40,6 +40,7 @@ fn open_best_patch(edit season: Season) {
 const absent = Warden { rotates_patches: false, days_between_visits: none, lifts_thinnest: false }
 const farmer = Warden { ..absent, rotates_patches: true }
 pub const attentive = Warden { ..farmer, days_between_visits: 2, lifts_thinnest: true }
+pub const poor_farmer = Warden { ..attentive, rotates_patches: false }
 
 // The condition of the thinnest chick at the end of the season, averaged over eight broods.
 fn Warden.thinnest(self) -> Int {
