@@ -39,6 +39,8 @@ pub type Chick {
   claim @weight > 0 and @undigested >= 0
   // A chick gets food only by swallowing it.
   claim every method except [swallow] { @has_had_no_food(old self) }
+  // Only a call can be a bluff.
+  claim every method except [beg] { @total_bluff == old @total_bluff and @feedings == old @feedings }
 
 pub fn Chick.new(age: Size, boldness: Boldness) -> Chick {
   Chick { age, weight: handbook.usual_milligrams(age), boldness }
@@ -87,6 +89,16 @@ pub fn Chick.beg(edit self, is_trying_louder: Bool) {
   claim @noise <= old @energy / 5
   claim @energy == old @energy - 2 * @noise
   claim @undigested == old @undigested
+
+  // A chick that asks for no more than it needs is never blamed. Any other call is its hunger and
+  // its bluff.
+  claim if @noise <= old @hunger() {
+    @total_bluff == old @total_bluff
+  } else {
+    @noise == old @hunger() + (@total_bluff - old @total_bluff)
+  }
+
+  claim @feedings == old @feedings + 1
 
   trial = if is_trying_louder { trial_noise } else { -trial_noise }
   @noise = (@hunger() + @bluff + trial).clamp(0, @loudest())

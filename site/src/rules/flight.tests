@@ -18,24 +18,22 @@ test "chicks that tie are both the biggest bluffer" {
   expect biggest_bluffers(flights) == [:jago, :pip]
 }
 
+fn times_found(played: Season, name: Name, verdict: Verdict) -> Int {
+  reading.history(played.notebook.visits, name).count(found => found.verdict() == verdict)
+}
+
 test "the chick that's most often in the chart's bluffing zone is nearly always the true bluffer" {
+  warden = each(wardens.attentive, wardens.poor_farmer)
   var revealed = 0
   for seed in 0..30 {
-    played = wardens.attentive.play(seed)
-    suspect = Name.all.max_by(name => {
-      reading.history(played.notebook.visits, name).count(found => found.verdict() == :bluffing)
-    })
-
+    played = warden.play(seed)
+    suspect = Name.all.max_by(name => times_found(played, name, :bluffing))
     if suspect is some(name) and biggest_bluffers(of_brood(played.brood)).has(name) {
       revealed += 1
     }
   }
 
   expect revealed >= 27
-}
-
-fn times_found(played: Season, name: Name, verdict: Verdict) -> Int {
-  reading.history(played.notebook.visits, name).count(found => found.verdict() == verdict)
 }
 
 test "in a lean season, the plump and loud chick is the bluffer, and not one too tired to ask" {
