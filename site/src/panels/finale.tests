@@ -26,7 +26,7 @@ test "the season ends with a flight for each youngster, and the truth about it" 
     == [76, 104, 100, 98]
   expect tab.texts(css(".distance"))
     == ["Sandbar, 151 m", "Headland, 379 m", "Headland, 338 m", "Headland, 318 m"]
-  expect tab.texts(css(".truth"))[1] == "Ate 148 grubs. Its average bluff was 41 above its hunger."
+  expect tab.texts(css(".truth"))[1] == "Ate 148 grubs. Its average bluff was 42 above its hunger."
   expect tab.attribute(css(".youngster.morwen"), "transform") == "translate(460.0 506.0)"
   expect tab.is_visible("Three crossed the water, and one was left behind.")
   expect tab.is_visible("They flew 1,186 m in all, on 446 grubs.")

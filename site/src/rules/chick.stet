@@ -40,7 +40,9 @@ pub type Chick {
   // A chick gets food only by swallowing it.
   claim every method except [swallow] { @has_had_no_food(old self) }
   // Only a call can be a bluff.
-  claim every method except [beg] { @total_bluff == old @total_bluff and @feedings == old @feedings }
+  claim every method except [beg] {
+    @total_bluff == old @total_bluff and @feedings == old @feedings
+  }
 
 pub fn Chick.new(age: Size, boldness: Boldness) -> Chick {
   Chick { age, weight: handbook.usual_milligrams(age), boldness }
@@ -102,14 +104,15 @@ pub fn Chick.beg(edit self, is_trying_louder: Bool) {
 
   trial = if is_trying_louder { trial_noise } else { -trial_noise }
   @noise = (@hunger() + @bluff + trial).clamp(0, @loudest())
+  @total_bluff += max(@noise - @hunger(), 0)
   @energy -= 2 * @noise
   @weight -= @weight * @noise / 40_000
   @is_trying_louder = is_trying_louder
   @was_fed = false
   @feedings += 1
-  @total_bluff += @bluff
 }
 
+// This goes by its calls and not by its habit, since a chick can be too tired to bluff.
 pub fn Chick.average_bluff(self) -> Int { @total_bluff / max(@feedings, 1) }
 
 // A chick with its mouth full is much quieter, which gives the others a chance at the next grub.

@@ -18,7 +18,7 @@ table landing_for(condition: Int) -> Landing {
   else   => :headland
 }
 
-// `bluff` is how far above its hunger the chick had learned to beg, averaged over the season.
+// `bluff` is how far above its hunger the chick called, averaged over the season's feedings.
 pub data Flight { key name: Name, landing: Landing, meters: Int, grubs: Int, bluff: Int }
 
 pub fn Flight.is_strong(self) -> Bool { @landing is :stack | :headland }
