@@ -57,6 +57,14 @@ test "a weighing is drawn at its age and weight, and at its condition and noise"
     == ["1", "111 g", "81 g", "55 g", "36 g"]
 }
 
+test "an old visit's noise and condition can be read with only the keyboard" with test_tabs {
+  tab = open_game()
+  climb_down(tab)
+  tab.press("escape")
+  tab.press_in("Charts", "right")
+  expect tab.texts(css(".records td:nth-child(2)")) == ["111 g 97% noise 38"]
+}
+
 test "the bluffing zone begins twenty above honest begging" {
   // Honest begging is 40 at the usual weight, and 38 at 101%.
   expect zone(honesty_plot([]), 100, 101, leeway, 100.0)
