@@ -1,5 +1,5 @@
 import test_tabs { becomes_true, css, wait }
-import ../playing { climb_down, open_game }
+import ../playing { climb_down, open_game, open_saved, routine }
 
 test "the charts have no dots without a visit, and four more for each one" with test_tabs {
   tab = open_game()
@@ -63,6 +63,34 @@ test "an old visit's noise and condition can be read with only the keyboard" wit
   tab.press("escape")
   tab.press_in("Charts", "right")
   expect tab.texts(css(".records td:nth-child(2)")) == ["111 g 97% noise 38"]
+}
+
+fn figures_in(text: Str) -> List<Int> {
+  text.replace(":", "").replace("%", "").split(' ').list().filter_map(word => word.to_int())
+}
+
+test "the table has every figure that pointing at a dot gives" with test_tabs {
+  // There have been three visits by day 10.
+  tab = open_saved(routine(until: 9 * 64))
+  chart = each("growth", "honesty")
+  var tips = List<List<Int>>()
+  for name in Name.all {
+    for visit in reverse 1..=3 {
+      dot = css(".{chart} .{name.name} circle:nth-of-type({visit})")
+      tips.push(figures_in(tab.attribute(dot, "data-tip") else panic("it has no tip")))
+    }
+  }
+
+  tab.press_in("Charts", "right")
+  days = tab.texts(css(".records td:first-child"))
+  var cells = List<List<Int>>()
+  for column in 2..=5 {
+    for row, cell in tab.texts(css(".records td:nth-child({column})")) {
+      cells.push(figures_in("{days[row]} {cell}"))
+    }
+  }
+
+  expect cells == tips
 }
 
 test "the bluffing zone begins twenty above honest begging" {
