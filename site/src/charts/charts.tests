@@ -29,7 +29,7 @@ test "the table lists the latest visit first" with test_tabs {
   }
 
   // With no feeding between the visits, Morwen has gone on losing about a gram an hour.
-  expect tab.texts(css(".records td:nth-child(2)")) == ["108 g", "111 g"]
+  expect tab.texts(css(".records td:nth-child(2)")) == ["108 g 93% noise 38", "111 g 97% noise 38"]
   expect not tab.overflows_horizontally(css(".records"))
 }
 
@@ -54,7 +54,7 @@ test "a weighing is drawn at its age and weight, and at its condition and noise"
 
   tab.click("Weights")
   expect tab.texts(css(".records td")).filter(cell => not cell.is_empty())
-    == ["1", "111 g", "81 g", "55 g", "36 g"]
+    == ["1", "111 g 97% noise 38", "81 g 97% noise 38", "55 g 97% noise 54", "36 g 96% noise 54"]
 }
 
 test "an old visit's noise and condition can be read with only the keyboard" with test_tabs {

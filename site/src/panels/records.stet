@@ -1,23 +1,27 @@
-// The notebook's weighings as a table, with the latest visit first.
+// The notebook's weighings as a table, with the latest visit first. It has all that's in the dots'
+// tooltips, which the keyboard can't reach.
 import fields
 import extra/data_table { column }
 import ../rules/calendar
 import ../rules/names { Name }
 import ../rules/notebook { Visit }
-import ../rules/reading
+import ../rules/reading { Reading }
 
-data Row { at: calendar.Tick, morwen: Int, jago: Int, tegen: Int, pip: Int }
+data Row { at: calendar.Tick, index: Int }
 Row is fields.Fields
 
-fn row_of(visit: Visit) -> Row {
-  grams = Name.all.map(name => reading.of_visit(visit, name).grams)
-  Row { at: visit.at, morwen: grams[0], jago: grams[1], tegen: grams[2], pip: grams[3] }
-}
-
 pub view Records(visits: [Visit]) {
-  live rows = visits.map(row_of)
-  live columns = [column("at", "Day", width: 64)]
-    + Name.all.map(name => column(name.name, name.label, sortable: false, width: 64))
+  live rows = List.filled_by(visits.size, index => Row { at: visits[index].at, index })
+  live columns = [column("at", "Day", width: 64)] + Name.all.map(
+    name => column(
+      name.name,
+      name.label,
+      sortable: false,
+      width: 64,
+      numeric: true,
+      has_data: false,
+    )
+  )
   live table =
     data_table.table(@rows, row => "{row.at}", @columns, default_sort: "-at", is_paged: false)
 
@@ -29,7 +33,18 @@ pub view Records(visits: [Visit]) {
     cards={false}
   >
     view cell(row, field) {
-      if field == "at" { "{calendar.day_of(row.at)}" } else { "{@table.cell_text(row, field)} g" }
+      if Name.from_name(field) is some(name) {
+        <Figures found={reading.of_visit(visits[row.index], name)}/>
+      } else {
+        "{calendar.day_of(row.at)}"
+      }
     }
   </data_table.Table>
+  <p class="muted">"Each percentage is of the usual weight for the chick's age."</p>
+}
+
+view Figures(found: Reading) {
+  "{found.grams} g "
+  <small class="muted">"{found.condition}% "</small>
+  <small class="muted">"noise {found.noise}"</small>
 }
