@@ -1,5 +1,6 @@
 import test_tabs { becomes_true, css, wait }
-import ../playing { climb_down, open_game }
+import ../playing { climb_down, open_game, open_saved }
+import ../rules/diary { Diary }
 
 with test_tabs
 
@@ -34,6 +35,20 @@ test "a visit holds up the first grub from 05:45 until 08:45" {
   expect becomes_true(5s, () => tab.texts(css(".eaten")).has("1 grub"))
   expect tab.is_visible("08:45")
   expect tab.texts(css(".eaten")).sorted() == ["0 grubs", "0 grubs", "0 grubs", "1 grub"]
+}
+
+test "what the notebook says a visit costs is true on the last evening too" {
+  // The next grub is due at 19:30, and this visit puts it off only until the last meal at 21:00.
+  tab = open_saved(Diary { seed: 0, now: 1776 })
+  expect tab.is_visible("17:00")
+  expect tab.texts(css("aside > p"))
+    == ["0 visits so far. Each keeps the parents from feeding for 3 hours."]
+
+  eaten = tab.texts(css(".eaten"))
+  climb_down(tab)
+  tab.press("escape")
+  expect becomes_true(5s, () => tab.is_visible("The chicks are waiting."))
+  expect tab.is_visible("20:00") and tab.texts(css(".eaten")) == eaten
 }
 
 test "the chick that's put in front is drawn there" {
