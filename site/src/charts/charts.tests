@@ -15,7 +15,7 @@ test "the charts have no dots without a visit, and four more for each one" with 
     expect tab.count(css(".honesty circle")) == 4 * visit
   }
 
-  expect tab.is_visible("2 visits so far. Each holds up the next feeding by 3 hours.")
+  expect tab.is_visible("2 visits so far. Each keeps the parents from feeding for 3 hours.")
 }
 
 test "the table lists the latest visit first" with test_tabs {

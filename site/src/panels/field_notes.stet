@@ -28,7 +28,7 @@ pub view FieldNotes() {
     </header>
     <p class="muted">
       "{game.visits.size.with_noun("visit", "visits")} so far. "
-      "Each holds up the next feeding by {visit_ticks / ticks_per_hour} hours."
+      "Each keeps the parents from feeding for {visit_ticks / ticks_per_hour} hours."
     </p>
     <tabs.Tabs
       id="leaves"
