@@ -36,6 +36,14 @@ test "the season ends with a flight for each youngster, and the truth about it" 
   expect tab.count(css(".growth circle")) == 9 * 4
 }
 
+test "it rains on the last morning if rain was forecast" {
+  tab = open_saved(Diary { seed: 3, now: 28 * 64 - 1 })
+  expect tab.is_visible("Wet tomorrow")
+  tab.click("Resume")
+  wait(1s)
+  expect tab.count(css(".bay .rain")) == 1
+}
+
 test "a wrong guess is corrected, and a reload doesn't give another" {
   tab = open_saved(Diary { ..last_morning, suspect: :pip, flown: 4 })
   tab.reload()
