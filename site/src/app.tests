@@ -4,7 +4,7 @@ import ./rules/calendar
 import ./rules/diary { Diary }
 import ./rules/names { Name }
 import ./rules/season { true_brood }
-import ./rules/weather
+import ./rules/weather { Weather }
 
 with test_tabs
 
@@ -88,6 +88,19 @@ test "the forecast comes true, and the patches feel it" {
   wait(1s)
   expect tab.is_visible("Wet today") and tab.count(css(".rain")) == 1
   expect tab.texts(css(".beakful"))[0] == "3 ant grubs"
+}
+
+test "each picture has the weather that was forecast for it" {
+  (eve, forecast) = (each(2, 28), each<Weather>(:mild, :hot, :wet))
+  seeds = List.filled_by(50, seed => seed)
+  seed = seeds.first_where(seed => weather.on_day(seed, eve + 1) == forecast)
+    else panic("no season has that weather")
+  tab = open_saved(Diary { seed, now: eve * 64 - 1 })
+  expect tab.is_visible("{forecast.label} tomorrow")
+  tab.click("Resume")
+  wait(1s)
+  expect tab.count(css(".weather-{forecast.name} .sky")) == 1
+  expect tab.count(css(".rain")) == if forecast == :wet { 1 } else { 0 }
 }
 
 test "the game can be played from the keyboard" {
