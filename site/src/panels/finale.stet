@@ -70,7 +70,7 @@ pub view Finale(flights: [Flight]) {
     </Narrator>
   }
   <div class="bay">
-    <Bay flights={flights} progress={F64(game.flown) + @share}/>
+    <Bay flights={flights} progress={F64(game.flown) + @share} weather={game.season.weather()}/>
     if game.flown == flights.size { <Outcome flights={flights}/> }
   </div>
   <FlightCards flights={flights} landed={game.flown}/>

@@ -1,6 +1,7 @@
 // The bay on the last morning, with the youngsters on the ledge, in the air or where they landed.
 import math { pi }
 import ../rules/flight { Flight, Landing }
+import ../rules/weather { Weather }
 import ./backdrop
 import ./chough
 import ./point { Point }
@@ -24,9 +25,9 @@ fn position(flown: Flight, share: F64) -> Point {
 }
 
 // `progress` counts flights, so at 1.5 the first has landed and the second is halfway.
-pub view Bay(flights: [Flight], progress: F64) {
+pub view Bay(flights: [Flight], progress: F64, weather: Weather) {
   <svg viewBox="0 0 1000 620" role="img" aria-label="The youngsters' first flights across the bay">
-    <backdrop.Sky weather={:mild} daylight={0.84}/>
+    <backdrop.Sky weather={weather} daylight={0.84}/>
     <backdrop.Sea/>
     <Coast/>
     for landing in Landing.all {
@@ -36,6 +37,7 @@ pub view Bay(flights: [Flight], progress: F64) {
     for index, flown in flights {
       <Youngster flown={flown} share={(progress - F64(index)).clamp(0.0, 1.0)}/>
     }
+    if weather == :wet { <backdrop.Rain/> }
   </svg>
 }
 
