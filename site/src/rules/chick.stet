@@ -51,6 +51,9 @@ pub fn Chick.new(age: Size, boldness: Boldness) -> Chick {
 // This isn't a public field, so that package.stet can say who may ask for it.
 pub fn Chick.true_weight(self) -> Int { @weight }
 
+// Claims use this and not `true_weight`, so that they don't share the scales with the code.
+pub spec fn Chick.weighs(self, milligrams: Int) -> Bool { @weight == milligrams }
+
 pub fn Chick.condition(self) -> Int { handbook.condition(@weight, @age) }
 
 fn Chick.stomach_size(self) -> Int {

@@ -101,7 +101,17 @@ pub fn Season.play(edit self, move: Move) {
     identical(@brood, old @brood)
   }
 
-  spec starts_visit = move == :rope_down and old @can_rope_down()
+  // The player can rope down until the last three hours, and can always leave the nest.
+  spec starts_visit =
+    move == :rope_down and old @rope == :stowed and old @now + 3 * ticks_per_hour < season_ticks
+  claim if starts_visit {
+    @rope is :descending(_)
+  } else if move is :leave_nest(_) and old @rope == :at_nest {
+    @rope is :climbing(_)
+  } else {
+    @rope == old @rope
+  }
+
   claim if not starts_visit { next_grub(self) == next_grub(old self) }
 
   // A visit puts the next grub back by exactly three hours, if the season has that long left.
@@ -150,6 +160,11 @@ pub fn Season.tick(edit self) {
   // Only the player puts the rope out.
   claim if old @rope == :stowed { @rope == :stowed }
 
+  // Going down can only end at the nest, so every visit weighs the chicks, and just once.
+  claim if old @rope != :at_nest {
+    (old @rope is :descending(_)) == (@rope is :descending(_) | :at_nest)
+  }
+
   // While the rope is out, no chick is fed and the parents get no nearer to feeding one. It comes
   // in by one tick at a time.
   claim if old @rope != :stowed { @parents == old @parents and @grubs_dug == old @grubs_dug }
@@ -159,7 +174,9 @@ pub fn Season.tick(edit self) {
     }
   }
 
-  claim @rope.ticks_until_clear() >= old @rope.ticks_until_clear() - 1
+  claim if old @rope != :at_nest {
+    @rope.ticks_until_clear() == max(old @rope.ticks_until_clear() - 1, 0)
+  }
 
   // The next grub comes just when the timetable says, and until then the timetable doesn't change.
   claim if old @is_running() {
@@ -204,9 +221,9 @@ pub fn Season.tick(edit self) {
 // Whether the notebook is the earlier one, and then one visit that has the weights as they are now.
 spec fn Season.has_just_weighed(self, earlier: Notebook) -> Bool {
   visit = @notebook.visits.last() else return false
-  @notebook.visits == earlier.visits + [visit] and visit.at == @now and every name: Name {
-    visit.weighing(name).milligrams == @brood.chick(name).true_weight()
-  }
+  @notebook.visits == earlier.visits + [visit]
+    and visit.at == @now
+    and every name: Name { @brood.chick(name).weighs(visit.weighing(name).milligrams) }
 }
 
 // The parent that will hand over a grub in the next tick.
