@@ -25,6 +25,9 @@ pub fn choose(calls: [Noise; 4]) -> Place {
   // No place is good enough to beat a call that's more than half as loud again.
   claim every place: Place { 2 * calls[place] <= 3 * calls[result] }
 
+  // Position counts for something: the front beats any call that's up to a tenth louder.
+  claim result == 0 or 10 * calls[result] > 11 * calls[0]
+
   // A silent chick is never fed while another is asking.
   claim if calls[result] == 0 {
     every place: Place { calls[place] == 0 }

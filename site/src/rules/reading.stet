@@ -47,5 +47,10 @@ pub fn history(visits: [Visit], name: Name) -> List<Reading> {
       and -500 <= 1000 * result[index].grams - visit.weighing(name).milligrams <= 500
   }
 
+  // It's charted at this chick's own age, and with its own noise.
+  claim every index, visit in visits {
+    result[index].age == name.age_at(visit.at) and result[index].noise == visit.weighing(name).noise
+  }
+
   visits.map(visit => of_visit(visit, name))
 }
