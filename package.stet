@@ -10,7 +10,7 @@ limits site
   only site/src/rules/brood may use site/src/rules/chick.stet except site/src/rules/chick.Chick.true_weight, site/src/rules/chick.Chick.condition, site/src/rules/chick.Chick.average_bluff
   only site/src/app may use site/src/rules/flight.of_season
 
-  // Nothing can weigh the chicks on the quiet, or rope down in a copy of the season.
+  // No view can weigh the chicks on the quiet, or run the clock of a copy of the season.
   only site/src/rules/season may use site/src/rules/notebook.Notebook.weigh
   only site/src/game, site/src/rules/diary may use site/src/rules/season.Season.tick
   only site/src/game may use site/src/rules/diary.Diary.replay
