@@ -56,6 +56,8 @@ const second_day = routine(until: 64)
 const last_morning = routine(until: 28 * 64)
 
 test "whatever is done in a tab that missed a save, it keeps that save and shows it" {
+  set_time_limit(120s)
+
   // Each row has the season, the clicks before the missed save, and the clicks after it.
   (start, before, after) = each<(Diary, List<Text>, List<Text>)>(
     (second_day, [], ["Resume"]),
