@@ -47,19 +47,57 @@ test "a mouthful quiets a chick" {
   expect chick.noise == 10 and chick.grubs == 1
 }
 
-fn bluff_after(is_louder: Bool, is_fed: Bool) -> Int {
-  var chick = Chick { ..Chick(ten_days, 7), bluff: 20, was_fed: true }
+// It was fed last time, which mustn't count this time.
+const rested = Chick { ..Chick(ten_days, 7), bluff: 20, was_fed: true }
+
+fn bluff_after(take chick: Chick, is_louder: Bool, grubs: Int) -> Int {
   chick.beg(is_louder)
-  if is_fed { chick.swallow(1000) }
+  for _ in 0..grubs { chick.swallow(1000) }
+
   chick.learn()
   chick.bluff
 }
 
-test "a chick learns to be louder only when noise seems to have paid" {
-  expect bluff_after(is_louder: true, is_fed: true) == 27
-  expect bluff_after(is_louder: false, is_fed: false) == 27
-  expect bluff_after(is_louder: true, is_fed: false) == 16
-  expect bluff_after(is_louder: false, is_fed: true) == 16
+test "a chick learns to be louder only when noise has paid" {
+  expect bluff_after(rested, is_louder: true, grubs: 1) == 27
+  expect bluff_after(rested, is_louder: true, grubs: 3) == 27
+  expect bluff_after(rested, is_louder: true, grubs: 0) == 16
+  expect bluff_after(rested, is_louder: false, grubs: 1) == 16
+  expect bluff_after(rested, is_louder: false, grubs: 0) == 20
+}
+
+test "a chick that's too tired or too full to call learns nothing, even if it's fed" {
+  tired = Chick { ..rested, energy: 100 }
+  full = Chick { ..rested, bluff: 5, weight: 150_000 }
+  (is_louder, grubs) = (each(true, false), each(0, 1))
+  expect bluff_after(tired, is_louder, grubs) == 20
+  expect bluff_after(full, is_louder: false, grubs: grubs) == 5
+}
+
+test "a chick that's silenced by its mouthfuls has still called" {
+  var chick = copy rested
+  chick.beg(true)
+  for _ in 0..3 { chick.swallow(1000) }
+
+  expect chick.noise == 0
+  chick.learn()
+  expect chick.bluff == 27
+}
+
+test "a bold chick that's never fed never learns to bluff" {
+  var chick = Chick(ten_days, 7)
+  louder_in_three = each(0..=3)
+  for feeding in 0..100 {
+    chick.beg(is_trying_louder: feeding % 3 < louder_in_three)
+    chick.learn()
+    expect chick.bluff == 0
+    for _ in 0..12 { chick.grow() }
+  }
+}
+
+test "a habit stays between 0 and 50" {
+  expect bluff_after(Chick { ..rested, bluff: 48 }, is_louder: true, grubs: 1) == 50
+  expect bluff_after(Chick { ..rested, bluff: 3 }, is_louder: true, grubs: 0) == 0
 }
 
 test "a bluffer begs above its hunger" {
