@@ -21,7 +21,8 @@ const caution = 4
 // To learn anything, a chick has to beg a little above or below its habit.
 const trial_noise = 8
 
-// Weights and food are in milligrams, and the age is in ticks.
+// Weights and food are in milligrams, and the age is in ticks. `has_called` says whether the chick
+// called as the latest feeding began, which `noise` can't, since mouthfuls may have silenced it.
 pub type Chick {
   pub readonly age: Size,
   pub readonly noise: Noise = 0,
@@ -32,6 +33,7 @@ pub type Chick {
   energy: Energy = 500,
   boldness: Boldness,
   is_trying_louder: Bool = false,
+  has_called: Bool = false,
   was_fed: Bool = false,
   feedings: Int = 0,
   total_bluff: Int = 0,
@@ -43,6 +45,8 @@ pub type Chick {
   claim every method except [beg] {
     @total_bluff == old @total_bluff and @feedings == old @feedings
   }
+  // Nothing else changes a habit, or what a chick has to learn from.
+  claim every method except [beg, learn] { @has_kept_habit_and_memory(old self) }
 
 pub fn Chick.new(age: Size, boldness: Boldness) -> Chick {
   Chick { age, weight: handbook.usual_milligrams(age), boldness }
@@ -104,6 +108,7 @@ pub fn Chick.beg(edit self, is_trying_louder: Bool) {
   }
 
   claim @feedings == old @feedings + 1
+  claim @has_begun_feeding(old self) and @is_trying_louder == is_trying_louder
 
   trial = if is_trying_louder { trial_noise } else { -trial_noise }
   @noise = (@hunger() + @bluff + trial).clamp(0, @loudest())
@@ -111,6 +116,7 @@ pub fn Chick.beg(edit self, is_trying_louder: Bool) {
   @energy -= 2 * @noise
   @weight -= @weight * @noise / 40_000
   @is_trying_louder = is_trying_louder
+  @has_called = @noise > 0
   @was_fed = false
   @feedings += 1
 }
@@ -132,9 +138,38 @@ pub fn Chick.swallow(edit self, food: Size) {
 // Once the parent has gone, a chick concludes that noise pays if it was fed for being louder, or
 // passed over for being quieter.
 pub fn Chick.learn(edit self) {
+  claim @has_learned(old self)
+
+  // A bluffer is made by the grubs that it won, and a silent chick learns nothing.
+  claim if @bluff > old @bluff { old @has_called and old @was_fed }
+  claim if not old @has_called { @bluff == old @bluff }
+
   change = if @is_trying_louder == @was_fed { @boldness } else { -caution }
   @bluff = (@bluff + change).clamp(0, 50)
   @noise = 0
+}
+
+// Whether its habit is the same, and it remembers just the call that it's making now.
+pub spec fn Chick.has_begun_feeding(self, earlier: Chick) -> Bool {
+  @bluff == earlier.bluff and @has_called == (@noise > 0) and not @was_fed
+}
+
+// Whether its habit is the same, and so is what it remembers of the feeding, but for any new grub.
+pub spec fn Chick.has_kept_habit_and_memory(self, earlier: Chick) -> Bool {
+  @bluff == earlier.bluff
+    and @has_called == earlier.has_called
+    and @is_trying_louder == earlier.is_trying_louder
+    and @was_fed == (earlier.was_fed or @grubs > earlier.grubs)
+}
+
+// Whether it has learned once from the feeding, counting any grub that it has had since `earlier`.
+pub spec fn Chick.has_learned(self, earlier: Chick) -> Bool {
+  got_grub = earlier.was_fed or @grubs > earlier.grubs
+  @bluff == match (earlier.has_called, earlier.is_trying_louder, got_grub) {
+    (true, true, true) => min(earlier.bluff + earlier.boldness, 50)
+    (true, true, false) | (true, false, true) => max(earlier.bluff - 4, 0)
+    else => earlier.bluff
+  }
 }
 
 // Lives for one tick. A chick that's resting doesn't have to fight for its place.

@@ -1,5 +1,8 @@
 const ten_days = 10 * ticks_per_day
 
+// The season's tests watch this.
+pub fn habit_of(chick: Chick) -> Int { chick.bluff }
+
 // A ten-day-old chick after four more days, with a meal of this size every two hours.
 fn raised_on(meal: Int) -> Chick {
   var chick = Chick(ten_days, 3)

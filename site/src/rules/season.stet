@@ -198,6 +198,10 @@ pub fn Season.tick(edit self) {
   // Every grub comes by a parent's errand.
   claim never uses Brood.feed except [Season.run_errand]
 
+  // Chicks beg and learn only in an errand, so a visit can't split a feeding in two.
+  claim never uses Brood.clamor except [Season.run_errand]
+  claim never uses Brood.settle except [Season.run_errand]
+
   // Only the player lifts a chick.
   claim never uses Brood.lift_to_front
 
@@ -248,6 +252,18 @@ fn Season.run_errand(edit self, who: ParentIndex) {
   // The chosen chick gets the food in this parent's kind of grub.
   claim if is_giving {
     @brood.chick(favorite).has_swallowed((old self).brood.chick(favorite), food)
+  }
+
+  // Each chick learns once from a feeding, when the last grub of the beakful has been given.
+  claim every name: Name {
+    (chick, earlier) = (@brood.chick(name), (old self).brood.chick(name))
+    if old @parents[who].grubs > 0 and @parents[who].grubs == 0 {
+      chick.has_learned(earlier)
+    } else if old @parents[who].stage != :feeding and @parents[who].stage == :feeding {
+      chick.has_begun_feeding(earlier)
+    } else {
+      chick.has_kept_habit_and_memory(earlier)
+    }
   }
 
   // A parent that isn't giving gets one tick further, unless it has to wait for its mate.

@@ -1,3 +1,5 @@
+import ./chick { habit_of }
+
 fn Season.pass(edit self, ticks: Int) {
   for _ in 0..ticks { @tick() }
 }
@@ -156,6 +158,39 @@ test "a second visit leaves the lifted chick in front, unless it lifts another" 
   for _ in 0..beakfuls { expect season.finish_beakful() == front }
 
   expect season.brood.wedged() is none
+}
+
+test "a habit changes only as a feeding ends, if the chick called, and rises only if it was fed" (
+  seed: Int,
+  steps: List<(Move, u8)>,
+) {
+  var season = Season(seed)
+
+  // The brood as this feeding began. Its noise and grubs are used, and not what a chick remembers.
+  var begging = season.brood
+  for (move, ticks) in steps {
+    season.play(move)
+
+    // The last tick can hold two whole feedings, which can't be told apart from outside.
+    for _ in 0..min(Int(ticks), season_ticks - 1 - season.now) {
+      earlier = copy season
+      season.tick()
+      has_ended =
+        [0, 1].any(who => earlier.parents[who].grubs > 0 and season.parents[who].grubs == 0)
+      for name in Name.all {
+        (chick, at_start) = (season.brood.chick(name), begging.chick(name))
+        change = habit_of(chick) - habit_of(earlier.brood.chick(name))
+        if change != 0 { expect has_ended and at_start.noise > 0 }
+        if change > 0 { expect chick.grubs > at_start.grubs }
+      }
+
+      for who, parent in season.parents {
+        if parent.stage == :feeding and earlier.parents[who].stage != :feeding {
+          begging = season.brood
+        }
+      }
+    }
+  }
 }
 
 test "it's too late to rope down just before the young fly" {
