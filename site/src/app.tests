@@ -42,7 +42,7 @@ test "in the middle of a season, each card has its own chick's figures" {
 
   // On day 15 the usual weights were 275, 264, 249 and 229 g, so only Pip was under 90%.
   expect tab.texts(css(".latest"))
-    == ["249 g, day 15", "271 g, day 15", "238 g, day 15", "202 g, day 15"]
+    == ["252 g, day 15", "271 g, day 15", "233 g, day 15", "205 g, day 15"]
   expect tab.texts(css(".verdict")) == ["Doing well", "Bluffing", "Doing well", "Hungry"]
 }
 

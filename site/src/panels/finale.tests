@@ -23,13 +23,13 @@ test "the season ends with a flight for each youngster, and the truth about it" 
 
   // A flight is 5 m, and the cube of the chick's condition over 3,000.
   expect Name.all.map(name => true_brood(last_morning.replay()).chick(name).condition())
-    == [76, 104, 100, 98]
+    == [78, 104, 99, 97]
   expect tab.texts(css(".distance"))
-    == ["Sandbar, 151 m", "Headland, 379 m", "Headland, 338 m", "Headland, 318 m"]
-  expect tab.texts(css(".truth"))[1] == "Ate 148 grubs. Its average bluff was 42 above its hunger."
+    == ["Sandbar, 163 m", "Headland, 379 m", "Headland, 328 m", "Headland, 309 m"]
+  expect tab.texts(css(".truth"))[1] == "Ate 147 grubs. Its average bluff was 42 above its hunger."
   expect tab.attribute(css(".youngster.morwen"), "transform") == "translate(460.0 506.0)"
   expect tab.is_visible("Three crossed the water, and one was left behind.")
-  expect tab.is_visible("They flew 1,186 m in all, on 446 grubs.")
+  expect tab.is_visible("They flew 1,179 m in all, on 446 grubs.")
   expect narration(tab).ends_with("You were right: Jago was the biggest bluffer.")
 
   // Nine visits were made, and the end of the season adds no weights of its own.

@@ -23,9 +23,11 @@ pub type Brood {
       @grubs_since(old self, name) == 0 and @chick(name).has_had_no_food((old self).chick(name))
     }
   }
-  // Only the start and the end of a feeding touch a habit, or the call that a chick will learn from.
+  // Only the start and the end of a feeding touch a habit, or a chick's memory of its call.
   claim every method except [clamor, settle] {
-    every name: Name { @chick(name).has_kept_habit_and_memory((old self).chick(name)) }
+    every name: Name {
+      @chick(name).has_kept_habit_and_memory((old self).chick(name))
+    }
   }
 
 // One chick is born bold enough to become a real bluffer, and it can be any of them.

@@ -12,10 +12,10 @@ const best_recovery = 14
 // How much louder than its hunger a chick has learned to beg.
 type Bluff = Int where 0 <= it <= 50
 
-// How much a chick raises its bluff each time that noise seems to have paid. One that's bolder than
-// `caution` drifts into bluffing, and one that's less bold stays nearly honest.
+// How much a chick raises its bluff each time that a louder call wins it a grub.
 pub type Boldness = Int where 1 <= it <= 9
 
+// How much it lowers its bluff when a louder call wins nothing, or a quieter one is enough.
 const caution = 4
 
 // To learn anything, a chick has to beg a little above or below its habit.
@@ -135,8 +135,7 @@ pub fn Chick.swallow(edit self, food: Size) {
   @was_fed = true
 }
 
-// Once the parent has gone, a chick concludes that noise pays if it was fed for being louder, or
-// passed over for being quieter.
+// Once the parent has gone, a chick that called learns from what its call brought.
 pub fn Chick.learn(edit self) {
   claim @has_learned(old self)
 
@@ -144,9 +143,18 @@ pub fn Chick.learn(edit self) {
   claim if @bluff > old @bluff { old @has_called and old @was_fed }
   claim if not old @has_called { @bluff == old @bluff }
 
-  change = if @is_trying_louder == @was_fed { @boldness } else { -caution }
-  @bluff = (@bluff + change).clamp(0, 50)
+  if @has_called {
+    @bluff = (@bluff + lesson(@is_trying_louder, @was_fed, @boldness)).clamp(0, 50)
+  }
+
   @noise = 0
+}
+
+table lesson(is_trying_louder: Bool, was_fed: Bool, boldness: Boldness) -> Int {
+  true  | true  | _ => boldness
+  true  | false | _ => -caution
+  false | true  | _ => -caution
+  false | false | _ => 0
 }
 
 // Whether its habit is the same, and it remembers just the call that it's making now.

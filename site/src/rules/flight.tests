@@ -18,6 +18,15 @@ test "chicks that tie are both the biggest bluffer" {
   expect biggest_bluffers(flights) == [:jago, :pip]
 }
 
+test "left alone to the end, seed 2 makes Jago the biggest bluffer" {
+  var season = Season(2)
+  while not season.is_over() { season.tick() }
+
+  flights = of_brood(season.brood)
+  expect flights.map(flight => flight.grubs) == [96, 152, 33, 64]
+  expect biggest_bluffers(flights) == [:jago]
+}
+
 fn times_found(played: Season, name: Name, verdict: Verdict) -> Int {
   reading.history(played.notebook.visits, name).count(found => found.verdict() == verdict)
 }
@@ -38,7 +47,14 @@ test "the chick that's most often in the chart's bluffing zone is nearly always 
 
 test "in a lean season, the plump and loud chick is the bluffer, and not one too tired to ask" {
   played = wardens.poor_farmer.play(151)
-  expect Name.all.map(name => times_found(played, name, :bluffing)) == [12, 0, 0, 0]
-  expect times_found(played, :jago, :spent) == 10
+  expect Name.all.map(name => times_found(played, name, :bluffing)) == [1, 11, 0, 0]
+  expect times_found(played, :morwen, :spent) == 10
+  expect biggest_bluffers(of_brood(played.brood)) == [:jago]
+}
+
+test "a chick with the loudest habit isn't blamed if it was too tired to use it" {
+  played = wardens.poor_farmer.play(78)
+  expect Name.all.map(name => times_found(played, name, :bluffing)) == [3, 0, 0, 0]
+  expect times_found(played, :pip, :spent) == 11
   expect biggest_bluffers(of_brood(played.brood)) == [:morwen]
 }

@@ -1,4 +1,5 @@
 import ./chick { habit_of }
+import ./reading
 
 fn Season.pass(edit self, ticks: Int) {
   for _ in 0..ticks { @tick() }
@@ -191,6 +192,17 @@ test "a habit changes only as a feeding ends, if the chick called, and rises onl
       }
     }
   }
+}
+
+test "left alone for ten days, seed 2 has these grubs, and a visit finds these weights" {
+  var season = Season(2)
+  season.pass(10 * 64)
+  expect season.day() == 11 and calendar.time_of(season.now) == "05:00"
+  expect Name.all.map(name => season.brood.chick(name).grubs) == [36, 51, 15, 24]
+
+  season.visit(none)
+  expect Name.all.map(name => reading.history(season.notebook.visits, name)[0].grams)
+    == [243, 237, 143, 163]
 }
 
 test "it's too late to rope down just before the young fly" {
