@@ -1,4 +1,4 @@
-import test_tabs { BrowserTab, becomes_true, css }
+import test_tabs { BrowserTab, becomes_true, css, wait }
 import ../playing { open_game }
 
 with test_tabs
@@ -20,4 +20,23 @@ test "each chick gapes as loudly as it begs, and the grub flies to the one that'
   expect style_of(tab, ".morsel").contains("--x: 504px;")
   expect tab.texts(css(".eaten")) == ["0 grubs", "0 grubs", "1 grub", "0 grubs"]
   expect tab.count(css(".carried")) == 2
+}
+
+test "a reload on the rope shows no grub, and the next one flies to its chick" {
+  tab = open_game()
+  tab.click("Begin")
+  expect becomes_true(2s, () => tab.count(css(".morsel")) == 1)
+  tab.click("Rope down and weigh")
+  wait(0.8s)
+  tab.reload()
+  expect tab.is_visible("The parents won't come while you're on the rope.")
+  expect tab.count(css(".morsel")) == 0
+  expect tab.texts(css(".eaten")) == ["0 grubs", "0 grubs", "1 grub", "0 grubs"]
+
+  tab.click("Resume")
+  wait(2s)
+  tab.click("Pip in front")
+  expect becomes_true(5s, () => tab.count(css(".morsel")) == 1)
+  expect tab.texts(css(".eaten")) == ["0 grubs", "0 grubs", "1 grub", "1 grub"]
+  expect style_of(tab, ".morsel").contains("--x: 280px;")
 }
