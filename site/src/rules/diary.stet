@@ -22,6 +22,9 @@ pub Diary is Json
 pub fn Diary.replay(self) -> Season {
   claim terminates
 
+  // The page draws a flight for `last_fed`, and a replay's grubs were all handed over earlier.
+  claim result.last_fed is none
+
   var season = Season(@seed)
   for entry in @entries {
     run_until(edit season, entry.at)

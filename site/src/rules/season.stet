@@ -39,6 +39,12 @@ pub type Season {
   claim @rope == :stowed or @now + @rope.ticks_until_clear() < season_ticks
   // A chick that gets no grub gets no food.
   claim every method { @brood.has_had_no_food_but_grubs(old @brood) }
+  // A chick becomes `last_fed` only by getting a grub.
+  claim every method {
+    if @last_fed != old @last_fed and @last_fed is some(name) {
+      @brood.grubs_since(old @brood, name) > 0
+    }
+  }
   // Weights are written down only when `tick` says.
   claim every method except [tick] { @notebook.visits == old @notebook.visits }
   // Unless the player lifts another, a lifted chick keeps the front until its feedings are used up.

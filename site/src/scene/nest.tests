@@ -1,5 +1,7 @@
+import json
 import test_tabs { BrowserTab, becomes_true, css, wait }
-import ../playing { open_game }
+import ../playing { open_game, open_saved, routine }
+import ../rules/calendar
 
 with test_tabs
 
@@ -39,4 +41,36 @@ test "a reload on the rope shows no grub, and the next one flies to its chick" {
   expect becomes_true(5s, () => tab.count(css(".morsel")) == 1)
   expect tab.texts(css(".eaten")) == ["0 grubs", "0 grubs", "1 grub", "1 grub"]
   expect style_of(tab, ".morsel").contains("--x: 280px;")
+}
+
+type Loading = reloaded | heard | found_on_saving
+
+test "however a saved season is taken up, and wherever it stopped, no grub flies" {
+  set_time_limit(120s)
+
+  // These are as a grub is given, between two feedings, on the rope and at the nest.
+  saved = routine(until: each(5, 10, 131, 134))
+  loading = each<Loading>(:reloaded, :heard, :found_on_saving)
+  tab = open_game()
+  tab.click("Begin")
+  expect becomes_true(2s, () => tab.count(css(".morsel")) == 1)
+  tab.click("Pause")
+
+  tab.store(:local, "season", json.encode(saved), is_heard: loading == :heard)
+  match loading {
+    :reloaded => tab.reload()
+    :heard => {}
+    :found_on_saving => tab.click("Resume")
+  }
+
+  expect tab.is_visible(calendar.time_of(saved.now))
+  expect tab.count(css(".morsel")) == 0
+}
+
+test "once a saved season is resumed, no grub flies until the next is handed over" {
+  tab = open_saved(routine(until: each(5, 7, 137)))
+  eaten = tab.texts(css(".eaten"))
+  tab.click("Resume")
+  expect becomes_true(5s, () => tab.count(css(".morsel")) > 0 or tab.texts(css(".eaten")) != eaten)
+  expect tab.count(css(".morsel")) == 1 and tab.texts(css(".eaten")) != eaten
 }
