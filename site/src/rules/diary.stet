@@ -32,6 +32,7 @@ pub fn Diary.replay(self) -> Season {
   }
 
   run_until(edit season, @now)
+  season.forget_last_fed()
   season
 }
 

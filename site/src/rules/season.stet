@@ -17,6 +17,7 @@ type ParentIndex = Int where 0 <= it <= 1
 pub type Move = toggle(Patch) | rope_down | leave_nest(Name?)
 
 // The page can't read `brood`. It has to go by the sightings, the notebook and the first flights.
+// `last_fed` got the latest grub, if there has been one since the season was opened.
 pub type Season {
   pub readonly seed: Int,
   pub readonly now: Tick = 0,
@@ -78,6 +79,8 @@ pub fn Season.is_running(self) -> Bool { not @is_over() and @rope != :at_nest }
 
 // A visit has to be over before the young fly.
 pub fn Season.can_rope_down(self) -> Bool { @rope == :stowed and @now + visit_ticks < season_ticks }
+
+pub fn Season.forget_last_fed(edit self) { @last_fed = none }
 
 // Whether two seasons agree in all that the player has seen, heard and written down. The chicks'
 // weights, stomachs, energy and habits may differ.
