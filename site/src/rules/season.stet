@@ -40,6 +40,12 @@ pub type Season {
   claim @rope == :stowed or @now + @rope.ticks_until_clear() < season_ticks
   // A chick that gets no grub gets no food.
   claim every method { @brood.has_had_no_food_but_grubs(old @brood) }
+  // Chicks beg and learn only when `tick` says.
+  claim every pub method except [tick] {
+    every name: Name {
+      @brood.chick(name).has_kept_habit_and_memory((old self).brood.chick(name))
+    }
+  }
   // A chick becomes `last_fed` only by getting a grub.
   claim every method {
     if @last_fed != old @last_fed and @last_fed is some(name) {
