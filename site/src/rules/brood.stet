@@ -7,16 +7,22 @@ import ./names { Name }
 // A chick that's lifted to the front is wedged in well enough to stay for this many feedings.
 pub const wedged_feedings = 8
 
-// `order` goes from the front of the nest to the back.
+// A chick that's put behind the stone stays there for this many.
+pub const stone_feedings = 8
+
+// `order` goes from the front of the nest to the back. The last chick is behind the stone for
+// `stone_for` more feedings. One that's under way counts only if the chick was there as it began.
 pub type Brood {
   chicks: [Chick; 4],
   pub readonly order: [Name; 4] = [:morwen, :jago, :tegen, :pip],
   pub readonly wedged_for: Size = 0,
+  pub readonly stone_for: Size = 0,
+  stone_counts_feeding: Bool = false,
 }
   // However they jostle, every chick keeps a place in the nest.
   claim every name: Name { @order.has(name) }
-  // Chicks change places only by jostling or being lifted, and never at a parent's whim.
-  claim every pub method except [clamor, lift_to_front] { @order == old @order }
+  // Chicks change places only by jostling or being moved, and never at a parent's whim.
+  claim every pub method except [clamor, lift_to_front, put_behind_stone] { @order == old @order }
   // There's just one way to get a grub, or any food.
   claim every method except [feed] {
     every name: Name {
@@ -52,6 +58,10 @@ pub fn Brood.place_of(self, name: Name) -> Place {
 
 pub fn Brood.wedged(self) -> Name? {
   if @wedged_for > 0 { @order[0] } else { none }
+}
+
+pub fn Brood.behind_stone(self) -> Name? {
+  if @stone_for > 0 { @order[3] } else { none }
 }
 
 // Whether the wedge has worn by just this many feedings, and kept its chick in front if it lasted.
@@ -91,7 +101,9 @@ pub spec fn Brood.looks_like(self, other: Brood) -> Bool {
 }
 
 // The chick that a parent would choose now, going by the places and the calls.
-pub spec fn Brood.favorite(self) -> Name { @order[choice.choose(@calls())] }
+pub spec fn Brood.favorite(self) -> Name {
+  @order[choice.choose(@calls(), is_stone_used: @stone_for > 0)]
+}
 
 // Gives one grub to the chick that the parent chooses, and returns who that was.
 pub fn Brood.feed(edit self, food: Size) -> Name {
@@ -101,7 +113,7 @@ pub fn Brood.feed(edit self, food: Size) -> Name {
   claim every other: Name { other == result or @chick(other) == (old self).chick(other) }
   claim @grubs_eaten() == old @grubs_eaten() + 1
 
-  chosen = @order[choice.choose(@calls())]
+  chosen = @order[choice.choose(@calls(), is_stone_used: @stone_for > 0)]
   @chicks[Int(chosen)].swallow(food)
   chosen
 }
@@ -122,6 +134,7 @@ spec fn who_is_fed(brood: Brood, food: Size) -> Name {
 pub fn Brood.clamor(edit self, edit rng: Rng) {
   claim @grubs_eaten() == old @grubs_eaten()
 
+  @stone_counts_feeding = @stone_for > 0
   @jostle(edit rng)
   for edit chick in @chicks { chick.beg(is_trying_louder: rng.below(2) == 0) }
 }
@@ -131,7 +144,7 @@ fn Brood.jostle(edit self, edit rng: Rng) {
   claim @chicks == old @chicks
   claim if old @wedged_for > 0 { @order[0] == old @order[0] }
 
-  @contest(3, edit rng)
+  if @stone_for == 0 { @contest(3, edit rng) }
   @contest(2, edit rng)
   if @wedged_for > 0 { @wedged_for -= 1 } else { @contest(1, edit rng) }
 }
@@ -148,6 +161,7 @@ fn Brood.contest(edit self, place: Place, edit rng: Rng) {
 pub fn Brood.lift_to_front(edit self, name: Name) {
   claim @order[0] == name and @chicks == old @chicks
 
+  if @behind_stone() == name { (@stone_for, @stone_counts_feeding) = (0, false) }
   place = @place_of(name)
   if place >= 3 { @order.swap(3, 2) }
   if place >= 2 { @order.swap(2, 1) }
@@ -155,11 +169,26 @@ pub fn Brood.lift_to_front(edit self, name: Name) {
   @wedged_for = wedged_feedings
 }
 
+// Moves a chick to the back, which frees any that was there. The others stay in their order.
+pub fn Brood.put_behind_stone(edit self, name: Name) {
+  claim @order[3] == name and @chicks == old @chicks
+
+  if @wedged() == name { @wedged_for = 0 }
+  place = @place_of(name)
+  if place <= 0 { @order.swap(0, 1) }
+  if place <= 1 { @order.swap(1, 2) }
+  if place <= 2 { @order.swap(2, 3) }
+  (@stone_for, @stone_counts_feeding) = (stone_feedings, false)
+}
+
 // The parent has given its last grub and gone.
 pub fn Brood.settle(edit self) {
   claim @grubs_eaten() == old @grubs_eaten()
 
   for edit chick in @chicks { chick.learn() }
+
+  if @stone_counts_feeding { @stone_for -= 1 }
+  @stone_counts_feeding = false
 }
 
 pub fn Brood.grow(edit self) {

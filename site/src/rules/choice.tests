@@ -12,3 +12,11 @@ test "each place is better than the one behind it" {
 }
 
 test "a grub still goes to someone when nobody asks" { expect choose([0, 0, 0, 0]) == 0 }
+
+test "a call from behind the stone is worth 5, and a tie goes to the nearer chick" {
+  expect choose([20, 0, 0, 60], is_stone_used: true) == 0
+  expect choose([20, 0, 0, 61], is_stone_used: true) == 3
+  expect choose([0, 0, 25, 55], is_stone_used: true) == 2
+  expect choose([0, 0, 0, 1], is_stone_used: true) == 3
+  expect choose([20, 0, 0, 31], is_stone_used: false) == 3
+}
