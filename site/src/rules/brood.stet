@@ -3,6 +3,7 @@ import random { Rng }
 import ./chick { Boldness, Chick }
 import ./choice { Noise, Place }
 import ./names { Name }
+import ./placing { Placing }
 
 // A chick that's lifted to the front is wedged in well enough to stay for this many feedings.
 pub const wedged_feedings = 8
@@ -22,7 +23,7 @@ pub type Brood {
   // However they jostle, every chick keeps a place in the nest.
   claim every name: Name { @order.has(name) }
   // Chicks change places only by jostling or being moved, and never at a parent's whim.
-  claim every pub method except [clamor, lift_to_front, put_behind_stone] { @order == old @order }
+  claim every pub method except [clamor, put_back] { @order == old @order }
   // There's just one way to get a grub, or any food.
   claim every method except [feed] {
     every name: Name {
@@ -157,8 +158,14 @@ fn Brood.contest(edit self, place: Place, edit rng: Rng) {
   if challenge > defense { @order.swap(place, place - 1) }
 }
 
+// The player puts the chicks back after weighing them.
+pub fn Brood.put_back(edit self, placing: Placing) {
+  if placing.front is some(name) { @lift_to_front(name) }
+  if placing.stone is some(name) { @put_behind_stone(name) }
+}
+
 // Moves a chick to the front. The others stay in their order.
-pub fn Brood.lift_to_front(edit self, name: Name) {
+fn Brood.lift_to_front(edit self, name: Name) {
   claim @order[0] == name and @chicks == old @chicks
 
   if @behind_stone() == name { (@stone_for, @stone_counts_feeding) = (0, false) }
@@ -170,7 +177,7 @@ pub fn Brood.lift_to_front(edit self, name: Name) {
 }
 
 // Moves a chick to the back, which frees any that was there. The others stay in their order.
-pub fn Brood.put_behind_stone(edit self, name: Name) {
+fn Brood.put_behind_stone(edit self, name: Name) {
   claim @order[3] == name and @chicks == old @chicks
 
   if @wedged() == name { @wedged_for = 0 }

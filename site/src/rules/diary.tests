@@ -1,5 +1,6 @@
 import ./clifftop { Patch }
 import ./flight
+import ./placing { Placing }
 
 test "a diary replays to the very season that was played" (seed: Int, steps: List<(Move, u8)>) {
   var season = Season(seed), diary = Diary { seed }
@@ -24,11 +25,11 @@ test "a diary that never leaves the nest stops there" {
 test "any diary can be played to the end, even with its entries out of order" (
   seed: Int,
   entries: List<Entry>,
-  lifted: Name?,
+  placing: Placing,
 ) {
   var season = Diary { seed, entries }.replay()
   while not season.is_over() {
-    season.play(:leave_nest(lifted))
+    season.play(:put_back(placing))
     season.tick()
   }
 
@@ -62,4 +63,10 @@ test "forty seasons that never use the stone end just as they did before there w
     == [4260, 3638, 3834, 3191]
   expect Name.all.map(name => seasons.sum(season => season.brood.chick(name).true_weight()))
     == [10_194_756, 9_690_516, 9_733_987, 8_902_511]
+}
+
+test "a save that gives one chick both places can't be read" {
+  saved = `{"seed":2,"entries":[{"at":6,"move":{"put_back":{"front":"pip","stone":"jago"}}}]}`
+  expect json.try_decode<Diary>(saved) is not none
+  expect json.try_decode<Diary>(saved.replace("jago", "pip")) is none
 }

@@ -1,5 +1,5 @@
 import ./reading { Verdict }
-import ./wardens
+import ./wardens { StonePlan, Warden }
 
 test "a chick's condition decides where it lands" {
   expect [69, 70, 84, 85, 94, 95].map(condition => landing_for(condition))
@@ -57,4 +57,16 @@ test "a chick with the loudest habit isn't blamed if it was too tired to use it"
   expect Name.all.map(name => times_found(played, name, :bluffing)) == [3, 0, 0, 0]
   expect times_found(played, :pip, :spent) == 11
   expect biggest_bluffers(of_brood(played.brood)) == [:morwen]
+}
+
+fn seasons_when_all_cross(stone: StonePlan) -> Int {
+  warden = Warden { ..wardens.attentive, days_between_visits: 3, stone }
+  seasons = List.filled_by(40, seed => warden.play(seed))
+  seasons.count(played => of_brood(played.brood).all(flown => flown.is_strong()))
+}
+
+test "the stone pays when it's used on a bluffer, and costs when it's used on a quiet chick" {
+  without = seasons_when_all_cross(:nobody)
+  expect seasons_when_all_cross(:loudest_bluffer) >= without + 5
+  expect seasons_when_all_cross(:quietest) < without
 }

@@ -4,12 +4,15 @@ import ./calendar { Tick }
 import ./chick { Chick }
 import ./choice { Noise }
 import ./names { Name }
+import ./placing { Placing }
 
 // A visit notes the average noise of this many feedings, which is about a day and a half's worth.
 const feedings_remembered = 6
 
 pub data Weighing { milligrams: Int, noise: Noise }
-pub data Visit { key at: Tick, weighings: [Weighing; 4] }
+
+// `placing` is filled in as the player leaves the nest.
+pub data Visit { key at: Tick, weighings: [Weighing; 4], placing: Placing = Placing {} }
 
 pub fn Visit.weighing(self, name: Name) -> Weighing { @weighings[Int(name)] }
 
@@ -43,6 +46,12 @@ pub fn Notebook.weigh(edit self, brood: Brood, at: Tick) {
     @weighing_of(:pip, brood),
   ]
   @visits.push(Visit { at, weighings })
+}
+
+pub fn Notebook.note_placing(edit self, placing: Placing) {
+  proved require not @visits.is_empty()
+
+  @visits[@visits.size - 1].placing = placing
 }
 
 fn Notebook.weighing_of(self, name: Name, brood: Brood) -> Weighing {

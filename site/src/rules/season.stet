@@ -4,8 +4,9 @@ import ./brood { Brood }
 import ./calendar { Tick, season_ticks, ticks_per_hour }
 import ./clifftop { Clifftop, Patch }
 import ./names { Name }
-import ./notebook { Notebook }
+import ./notebook { Notebook, Visit }
 import ./parent { Parent }
+import ./placing { Placing }
 import ./rope { Rope, climb_ticks, visit_ticks }
 import ./timetable { next_grub }
 import ./weather { Weather }
@@ -13,8 +14,18 @@ import ./weather { Weather }
 // The mother is 0, and the father is 1.
 type ParentIndex = Int where 0 <= it <= 1
 
-// All that the player can do. On leaving the nest, they may put one chick back at the front.
-pub type Move = toggle(Patch) | rope_down | leave_nest(Name?)
+// All that the player can do. They leave the nest by `put_back`. Saves from before there was a
+// stone have `leave_nest`, which names only the chick for the front.
+pub type Move = toggle(Patch) | rope_down | leave_nest(Name?) | put_back(Placing)
+
+// What a move chooses, if it's one that leaves the nest.
+spec fn Move.placing(self) -> Placing? {
+  match self {
+    :leave_nest(front) => Placing { front }
+    :put_back(placing) => placing
+    :toggle(_) | :rope_down => none
+  }
+}
 
 // The page can't read `brood`. It has to go by the sightings, the notebook and the first flights.
 // `last_fed` got the latest grub, if there has been one since the season was opened.
@@ -52,11 +63,15 @@ pub type Season {
       @brood.grubs_since(old @brood, name) > 0
     }
   }
-  // Weights are written down only when `tick` says.
-  claim every method except [tick] { @notebook.visits == old @notebook.visits }
-  // Unless the player lifts another, a lifted chick keeps the front until its feedings are used up.
+  // Weights are written down only when `tick` says, and choices only when `play` says.
+  claim every method except [tick, play, leave_nest] { @notebook.visits == old @notebook.visits }
+  // At the nest, the latest visit has no choices yet.
+  claim if @rope == :at_nest {
+    @notebook.visits.last() is some(visit) and visit.placing == Placing {}
+  }
+  // Unless the player moves it, a lifted chick keeps the front until its feedings are used up.
   // Each counts as a parent steps up, so the rest of a beakful that a visit interrupted is extra.
-  claim every method except [play] {
+  claim every method except [play, leave_nest] {
     @brood.wedge_has_held(old @brood, Parent.step_up_to_nest.calls.size)
   }
 
@@ -103,17 +118,24 @@ pub spec fn Season.looks_like(self, other: Season) -> Bool {
 
 // A move that isn't possible just now does nothing.
 pub fn Season.play(edit self, move: Move) {
-  // No move feeds a chick, hurries a parent, writes down a weight or cuts a visit short.
+  // No move feeds a chick, hurries a parent or cuts a visit short.
   claim every name: Name { @brood.chick(name) == (old self).brood.chick(name) }
-  claim @parents == old @parents and @notebook.visits == old @notebook.visits
+  claim @parents == old @parents
   claim @rope.ticks_until_clear() >= old @rope.ticks_until_clear()
   claim if old @rope == :stowed and @rope != :stowed { @rope.ticks_until_clear() == visit_ticks }
 
-  // A chick that's lifted has the front for eight feedings, and no other move touches the nest.
-  claim if move is :leave_nest(some(name)) and old @rope == :at_nest {
-    @brood.order[0] == name and @brood.wedged_for == 8
-  } else {
-    identical(@brood, old @brood)
+  // Each chosen chick has its place for eight feedings, and no other move touches the nest.
+  spec chosen = if old @rope == :at_nest { move.placing() else Placing {} } else { Placing {} }
+  claim if chosen.front is some(name) { @brood.order[0] == name and @brood.wedged_for == 8 }
+  claim if chosen.stone is some(name) { @brood.order[3] == name and @brood.stone_for == 8 }
+  claim if chosen == Placing {} { identical(@brood, old @brood) }
+
+  // The choices are noted beside this visit. No move writes down a weight, or changes another
+  // visit.
+  claim @notebook.visits.size == old @notebook.visits.size
+  claim every index, visit in old @notebook.visits {
+    is_under_way = old @rope == :at_nest and index == @notebook.visits.size - 1
+    @notebook.visits[index] == if is_under_way { Visit { ..visit, placing: chosen } } else { visit }
   }
 
   // The player can rope down until the last three hours, and can always leave the nest.
@@ -121,7 +143,7 @@ pub fn Season.play(edit self, move: Move) {
     move == :rope_down and old @rope == :stowed and old @now + 3 * ticks_per_hour < season_ticks
   claim if starts_visit {
     @rope is :descending(_)
-  } else if move is :leave_nest(_) and old @rope == :at_nest {
+  } else if move.placing() is not none and old @rope == :at_nest {
     @rope is :climbing(_)
   } else {
     @rope == old @rope
@@ -148,11 +170,16 @@ pub fn Season.play(edit self, move: Move) {
   match move {
     :toggle(patch) => @clifftop.toggle(patch)
     :rope_down => if @can_rope_down() { @rope = :descending(climb_ticks) }
-    :leave_nest(lifted) => if @rope == :at_nest {
-      if lifted is some(name) { @brood.lift_to_front(name) }
-      @rope = :climbing(climb_ticks)
-    }
+    :leave_nest(front) => @leave_nest(Placing { front })
+    :put_back(placing) => @leave_nest(placing)
   }
+}
+
+fn Season.leave_nest(edit self, placing: Placing) {
+  if @rope != :at_nest { return }
+  @brood.put_back(placing)
+  @notebook.note_placing(placing)
+  @rope = :climbing(climb_ticks)
 }
 
 pub fn Season.tick(edit self) {
@@ -217,8 +244,8 @@ pub fn Season.tick(edit self) {
   claim never uses Brood.clamor except [Season.run_errand]
   claim never uses Brood.settle except [Season.run_errand]
 
-  // Only the player lifts a chick.
-  claim never uses Brood.lift_to_front
+  // Only the player moves a chick to the front or behind the stone.
+  claim never uses Brood.put_back
 
   // No grub is left in a beak when the season ends.
   claim if @is_over() and not (old self).is_over() { @brood.grubs_eaten() == @grubs_dug }

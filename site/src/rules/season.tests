@@ -230,3 +230,126 @@ test "a player who never leaves the rope starves the brood, but still reaches th
   expect season.notebook.visits.size == 28 * 64 / 12
   expect Name.all.all(name => 0 < season.brood.chick(name).condition() < 50)
 }
+
+fn Season.grubs(self) -> List<Int> { Name.all.map(name => @brood.chick(name).grubs) }
+fn Season.date(self) -> Text { "day {@day()}, {calendar.time_of(@now)}" }
+
+// Ropes down and puts the chicks back, and stops before the climb.
+fn Season.place(edit self, placing: Placing) {
+  @play(:rope_down)
+  @pass(6)
+  @play(:put_back(placing))
+}
+
+fn Season.pass_until_stone_has(edit self, feedings: Int) {
+  while @brood.stone_for > feedings { _ = @finish_beakful() }
+}
+
+fn on_day_11(placing: Placing) -> Season {
+  var season = Season(2)
+  season.pass(10 * 64)
+  expect season.brood.order == [:jago, :pip, :morwen, :tegen] and season.grubs() == [36, 51, 15, 24]
+  season.place(placing)
+  season
+}
+
+test "behind the stone, Jago learns that noise doesn't pay" {
+  var season = on_day_11(Placing { front: :tegen, stone: :jago })
+  expect season.brood.order == [:tegen, :pip, :morwen, :jago]
+  expect habit_of(season.brood.chick(:jago)) == 35
+
+  season.pass_until_stone_has(0)
+  expect season.date() == "day 12, 11:30" and season.grubs() == [40, 51, 23, 29]
+  expect habit_of(season.brood.chick(:jago)) == 15
+
+  season.pass(28 * 64)
+  expect season.grubs() == [76, 144, 78, 47]
+}
+
+test "the same visit without the stone ends as it always did" {
+  var season = on_day_11(Placing { front: :tegen })
+  season.pass(28 * 64)
+  expect season.grubs() == [104, 167, 41, 33]
+}
+
+test "the stone applies to the rest of an interrupted beakful, which isn't counted" {
+  var season = Season(2), without = Season(2)
+  expect season.parents[0].grubs == 3
+  without.place(Placing {})
+  _ = without.finish_beakful()
+  expect without.grubs() == [1, 1, 1, 0]
+
+  season.place(Placing { stone: :tegen })
+  _ = season.finish_beakful()
+  expect season.date() == "day 1, 09:45" and season.grubs() == [1, 1, 0, 1]
+  expect season.brood.stone_for == 8
+
+  season.pass_until_stone_has(7)
+  expect season.date() == "day 1, 13:15"
+  season.pass_until_stone_has(1)
+  expect season.date() == "day 2, 12:00"
+  season.pass_until_stone_has(0)
+  expect season.date() == "day 2, 13:30" and season.grubs() == [6, 9, 1, 6]
+}
+
+test "a later visit can leave, renew, change or empty the stone" {
+  var season = on_day_11(Placing { stone: :jago })
+  season.pass_until_stone_has(3)
+  for name in [Name.morwen, Name.pip, Name.tegen] { season.visit(name) }
+
+  expect season.brood.order == [:tegen, :pip, :morwen, :jago]
+
+  // Each row has the choices, and then the order, who's held in front and the stone's count.
+  (placing, order, held, left) = each<(Placing, [Name; 4], Name?, Int)>(
+    (Placing {}, [:tegen, :pip, :morwen, :jago], :tegen, 3),
+    (Placing { stone: :jago }, [:tegen, :pip, :morwen, :jago], :tegen, 8),
+    (Placing { stone: :pip }, [:tegen, :morwen, :jago, :pip], :tegen, 8),
+    (Placing { front: :pip }, [:pip, :tegen, :morwen, :jago], :pip, 3),
+    (Placing { front: :jago }, [:jago, :tegen, :pip, :morwen], :jago, 0),
+    (Placing { stone: :tegen }, [:pip, :morwen, :jago, :tegen], none, 8),
+    (Placing { front: :jago, stone: :tegen }, [:jago, :pip, :morwen, :tegen], :jago, 8),
+  )
+
+  season.place(placing)
+  expect season.brood.order == order and season.brood.stone_for == left
+  expect season.brood.wedged() == held
+    and season.brood.wedged_for == if held is none { 0 } else { 8 }
+  expect season.notebook.visits.last()?.placing == placing
+}
+
+test "a chick stays behind the stone for eight whole beakfuls, after any that was interrupted" (
+  seed: Int,
+  start: u8,
+  patch: Patch,
+  name: Name,
+) {
+  var season = Season(seed)
+  season.play(:toggle(patch))
+  season.pass(each(0, 1300) + Int(start))
+  interrupted = season.parents.count(parent => parent.stage == :feeding)
+  season.place(Placing { stone: name })
+  for left in reverse 1..=interrupted + 8 {
+    expect season.brood.behind_stone() == name and season.brood.stone_for == min(left, 8)
+    _ = season.finish_beakful()
+  }
+
+  expect season.brood.behind_stone() is none
+}
+
+test "a beakful that a later visit interrupts still counts, unless the eight start again" {
+  var season = on_day_11(Placing { stone: :jago })
+  season.pass_until_stone_has(1)
+  while season.parents.all(parent => parent.stage != :feeding) { season.tick() }
+
+  (placing, left) = each(
+    (Placing {}, 0),
+    (Placing { front: :pip }, 0),
+    (Placing { front: :jago }, 0),
+    (Placing { stone: :jago }, 8),
+    (Placing { stone: :pip }, 8),
+  )
+
+  season.place(placing)
+  _ = season.finish_beakful()
+  expect season.brood.stone_for == left
+}

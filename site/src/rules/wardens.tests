@@ -2,19 +2,27 @@
 import ./calendar { ticks_per_day }
 import ./clifftop { Patch }
 import ./names { Name }
+import ./placing { Placing }
+import ./reading
 import ./season { Season }
 
+// Whom a warden puts behind the stone.
+pub type StonePlan = nobody | loudest_bluffer | quietest
+
 // `days_between_visits` is none for a warden who never ropes down.
-pub data Warden { rotates_patches: Bool, days_between_visits: Int?, lifts_thinnest: Bool }
+pub data Warden {
+  rotates_patches: Bool,
+  days_between_visits: Int?,
+  lifts_thinnest: Bool,
+  stone: StonePlan = :nobody,
+}
 
 pub fn Warden.play(self, seed: Int) -> Season {
   var season = Season(seed)
   season.play(:toggle(:cow_pasture))
   while not season.is_over() {
     if season.now % ticks_per_day == 0 { @plan_day(edit season) }
-    if season.rope == :at_nest {
-      season.play(:leave_nest(if @lifts_thinnest { thinnest_chick(season) } else { none }))
-    }
+    if season.rope == :at_nest { season.play(:put_back(@placing(season))) }
 
     season.tick()
   }
@@ -25,6 +33,20 @@ pub fn Warden.play(self, seed: Int) -> Season {
 fn Warden.plan_day(self, edit season: Season) {
   if @rotates_patches { open_best_patch(edit season) }
   if @days_between_visits is some(gap) and season.day() % gap == 0 { season.play(:rope_down) }
+}
+
+fn Warden.placing(self, season: Season) -> Placing {
+  front: Name? = if @lifts_thinnest { thinnest_chick(season) } else { none }
+  visit = season.notebook.visits.last() else panic("the warden is at the nest")
+  others = Name.all.filter(name => front != name)
+  bluffers = others.filter(name => reading.of_visit(visit, name).verdict() == :bluffing)
+  stone: Name? = match @stone {
+    :nobody => none
+    :loudest_bluffer => bluffers.max_by(name => visit.weighing(name).noise)
+    :quietest => others.min_by(name => visit.weighing(name).noise)
+  }
+
+  Placing { front, stone }
 }
 
 fn thinnest_chick(season: Season) -> Name {
