@@ -35,7 +35,7 @@ view Page() {
       <FieldNotes/>
     </div>
     if game.season.rope == :at_nest and game.visits.last() is some(visit) {
-      <Weighing visit={visit}/>
+      <Weighing visit={visit} key="{game.season.seed} {visit.at}"/>
     }
     <dialog.ConfirmDialog/>
     <toasts.ToastList/>

@@ -1,6 +1,6 @@
 import json
 import test_tabs { becomes_true, css, wait }
-import ./playing { climb_down, open_game, open_saved, routine }
+import ./playing { climb_down, open_game, open_saved, put_back, routine }
 import ./rules/diary { Diary }
 
 with test_tabs
@@ -9,7 +9,7 @@ test "a reload brings back the same season, paused" {
   tab = open_game()
   tab.click("Old wall")
   climb_down(tab)
-  tab.click("Pip in front")
+  put_back(tab, ["Pip in front"])
   wait(7s)
   tab.click("Pause")
   before = tab.screen()
@@ -22,7 +22,7 @@ test "a reload at the nest neither escapes the visit nor weighs again" {
   tab = open_game()
   climb_down(tab)
   tab.reload()
-  tab.click("Jago in front")
+  put_back(tab, ["Jago in front"])
   expect tab.count(css(".growth circle")) == 4
   expect tab.is_disabled("Rope down and weigh") and tab.is_visible("06:30")
 }
@@ -67,7 +67,7 @@ test "whatever is done in a tab that missed a save, it keeps that save and shows
     (second_day, [], ["Rope down and weigh"]),
     (second_day, [], ["Start over", "Leave this brood"]),
     (Diary { ..routine(until: 128), now: 133 }, ["4×", "Resume"], []),
-    (Diary { ..routine(until: 128), now: 134 }, [], ["Pip in front"]),
+    (Diary { ..routine(until: 128), now: 134 }, [], ["Pip in front", "Put them back as chosen"]),
     (last_morning, [], ["Jago"]),
     (last_morning, ["Jago"], ["Let Morwen fly"]),
     (Diary { ..last_morning, suspect: :pip, flown: 4 }, [], ["Try again"]),
@@ -90,7 +90,7 @@ test "a season goes on while storage is full, and is all saved once there's room
   tab = open_saved(second_day)
   tab.set_storage_full(true)
   climb_down(tab)
-  tab.click("Pip in front")
+  put_back(tab, ["Pip in front"])
   wait(3s)
   tab.set_storage_full(false)
   tab.click("Pause")

@@ -3,6 +3,7 @@ import json
 import test_tabs { BrowserTab, open_tab, wait }
 import ./rules/clifftop { Patch }
 import ./rules/diary { Diary, Entry }
+import ./rules/placing { Placing }
 
 // At four frames a second, each frame is one tick at the slowest speed.
 pub fn open_game() -> BrowserTab {
@@ -14,6 +15,21 @@ pub fn open_game() -> BrowserTab {
 pub fn climb_down(tab: BrowserTab) {
   tab.click("Rope down and weigh")
   wait(2.1s)
+}
+
+// At the nest, presses these buttons and leaves.
+pub fn put_back(tab: BrowserTab, choices: [Str]) {
+  for choice in choices { tab.click(choice) }
+  tab.click("Put them back as chosen")
+}
+
+// Seed 2, left alone until the player reaches the nest on day 11.
+pub const at_nest = Diary { seed: 2, now: 646, entries: [Entry { at: 640, move: :rope_down }] }
+
+// The same season, in which Tegen was then put in front and Jago behind the stone.
+pub fn with_stone(until: Int) -> Diary {
+  leaving = Entry { at: 646, move: :put_back(Placing { front: :tegen, stone: :jago }) }
+  Diary { ..at_nest, now: until, entries: at_nest.entries + [leaving] }
 }
 
 // A season in which the player opens the next patch each day, and lifts Pip every third day.

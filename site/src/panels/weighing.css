@@ -1,11 +1,17 @@
-.weighing { width: min(42rem, 94vw); max-width: none; background: var(--paper); text-align: center; }
+.weighing { width: min(50rem, 94vw); max-width: none; background: var(--paper); text-align: center; }
 h2 { margin: 0; font-size: 1.6rem; outline: none; }
-p { max-width: 30rem; margin: 0.4rem auto 0; }
+p { max-width: 44rem; margin: 0.4rem auto 0; color: var(--muted-foreground); }
 
-ul { display: grid; grid-template-columns: repeat(4, 1fr); gap: 1rem 0.5rem; margin: 1.2rem 0 0.8rem; padding: 0; }
-li { display: grid; justify-items: center; gap: 0.25rem; margin: 0; }
-li button { margin-top: 0.5rem; }
+ul { display: grid; grid-template-columns: repeat(4, minmax(0, 1fr)); gap: 1rem 0.5rem; margin: 1.2rem 0 0.8rem; padding: 0; }
+li { display: grid; align-content: start; justify-items: center; gap: 0.25rem; margin: 0; }
+li button { width: 100%; height: auto; min-height: 2rem; margin-top: 0.25rem; padding: 0.3rem; line-height: 1.15; white-space: normal; }
+.front[aria-pressed="true"] { background: #ffd75e; color: #26211f; }
+.stone[aria-pressed="true"] { background: var(--foreground); color: var(--paper); }
 .grams { font: 700 1.6rem/1 var(--font-heading); }
+
+/* The way out stays in view when the dialog has to scroll. */
+.weighing { padding-bottom: 0; scroll-padding-bottom: 4.5rem; }
+.leave { position: sticky; bottom: 0; padding: 0.6rem 0 1rem; background: var(--paper); }
 
 svg { width: 7rem; }
 .wire { fill: none; stroke: #857c74; stroke-width: 1.6; }
@@ -19,4 +25,6 @@ svg { width: 7rem; }
 @media (max-width: 38rem) {
   ul { grid-template-columns: 1fr 1fr; }
   svg { width: 3.6rem; }
+  p { font-size: 0.8rem; }
+  li button { min-height: 2.75rem; }
 }

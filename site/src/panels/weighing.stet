@@ -1,44 +1,75 @@
-// At the nest: the weights, and the choice of whom to put back at the front.
+// At the nest: the weights, and the choice of whom to put back at the front and behind the stone.
 import widgets/dialog
 import ../game
-import ../rules/brood { wedged_feedings }
+import ../rules/brood { stone_feedings, wedged_feedings }
 import ../rules/calendar
 import ../rules/names { Name }
 import ../rules/notebook { Visit }
+import ../rules/placing { Placing, Spot }
 import ../rules/reading { Reading }
+import ../rules/sighting
 import ../scene/nestling
 import ./labels { Ringed, VerdictBadge }
 
 pub view Weighing(visit: Visit) {
+  // Nothing moves until the player leaves.
+  var chosen = Placing {}
+
   <dialog.AlertDialog
     class="weighing"
     aria-label="At the nest"
-    on.close={game.play(:leave_nest(none))}
+    on.close={game.play(:put_back(Placing {}))}
   >
     <h2 tabindex="-1" autofocus>"At the nest, day {calendar.day_of(visit.at)}"</h2>
     <p>
-      "You can put one chick back at the front, where it will be noticed and can rest from the "
-      "jostling. It will stay there for {wedged_feedings} feedings."
+      "You can put one chick "
+      <strong>"in front"</strong>
+      " for {wedged_feedings} feedings, where it "
+      "will be noticed and can rest from the jostling."
+    </p>
+    <p>
+      "You can put another " <strong>"behind the stone"</strong> " for {stone_feedings}, where its "
+      "call counts for little. A bluffer can learn there that noise doesn't pay, but the wrong chick "
+      "goes hungry."
     </p>
     <ul>
       for name in Name.all {
-        <OnTheScales name={name} found={reading.of_visit(visit, name)}/>
+        <OnTheScales name={name} found={reading.of_visit(visit, name)} chosen={edit @chosen}/>
       }
     </ul>
-    <button class="ghost" on.click={game.play(:leave_nest(none))}>
-      "Put them back as they were"
-    </button>
+    if sighting.chicks(game.season).first_where(chick => chick.stone_for > 0) is some(chick) {
+      <p>
+        "{chick.name.label} has {chick.stone_for.with_noun("feeding", "feedings")} left behind the stone."
+      </p>
+    }
+    <div class="leave">
+      <button class.primary={@chosen != Placing {}} on.click={game.play(:put_back(@chosen))}>
+        if @chosen == (Placing {}) {
+          "Put them back as they were"
+        } else {
+          "Put them back as chosen"
+        }
+      </button>
+    </div>
   </dialog.AlertDialog>
 }
 
-view OnTheScales(name: Name, found: Reading) {
+view OnTheScales(name: Name, found: Reading, edit chosen: Placing) {
   <li>
     <Ringed name={name}/>
     <SpringBalance name={name} found={found}/>
     <strong class="grams">"{found.grams} g"</strong>
     <span class="condition muted">"{found.condition}% of usual"</span>
     <VerdictBadge verdict={found.verdict()}/>
-    <button class="small" on.click={game.play(:leave_nest(name))}>"{name.label} in front"</button>
+    for spot in Spot.all {
+      <button
+        class="small {spot.name}"
+        aria-pressed={@chosen.chick_for(spot) == name}
+        on.click={@chosen.toggle(name, spot)}
+      >
+        "{name.label} {spot.label}"
+      </button>
+    }
   </li>
 }
 

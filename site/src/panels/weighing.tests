@@ -1,6 +1,7 @@
-import test_tabs { becomes_true, css, wait }
-import ../playing { climb_down, open_game, open_saved }
-import ../rules/diary { Diary }
+import json
+import test_tabs { BrowserTab, becomes_true, css, wait }
+import ../playing { at_nest, climb_down, open_game, open_saved, put_back, with_stone }
+import ../rules/diary { Diary, Entry }
 
 with test_tabs
 
@@ -54,7 +55,87 @@ test "what the notebook says a visit costs is true on the last evening too" {
 test "the chick that's put in front is drawn there" {
   tab = open_game()
   climb_down(tab)
-  tab.click("Pip in front")
+  put_back(tab, ["Pip in front"])
   expect tab.attribute(css(".place.pip"), "style") == "transform: translate(280px, 262px);"
   expect tab.texts(css(".wedged")) == ["Pip"]
+}
+
+fn pressed(tab: BrowserTab) -> List<Text> { tab.texts(css(".weighing [aria-pressed=true]")) }
+
+// The order from front to back, and the stone's count, in the season that the tab has saved.
+fn saved_nest(tab: BrowserTab) -> (List<Name>, Int) {
+  saved = tab.stored(:local, "season") else panic("nothing was saved")
+  chicks = sighting.chicks(json.decode<Diary>(saved).replay()).sorted_by(chick => chick.place)
+  (chicks.map(chick => chick.name), chicks[3].stone_for)
+}
+
+test "both choices can be changed, and nothing moves until the player leaves" {
+  tab = open_saved(at_nest)
+  for choice in ["Pip in front", "Morwen behind the stone", "Tegen in front"] { tab.click(choice) }
+  expect pressed(tab) == ["Morwen behind the stone", "Tegen in front"]
+  expect saved_nest(tab) == ([:jago, :pip, :morwen, :tegen], 0) and tab.count(css(".wedged")) == 0
+
+  put_back(tab, ["Jago behind the stone"])
+  expect saved_nest(tab) == ([:tegen, :pip, :morwen, :jago], 8)
+  expect tab.texts(css(".wedged")) == ["Tegen"]
+}
+
+test "a chick that's chosen for both places gets the later one" {
+  tab = open_saved(at_nest)
+  tab.click("Pip behind the stone")
+  tab.click("Pip in front")
+  expect pressed(tab) == ["Pip in front"]
+
+  put_back(tab, ["Pip behind the stone"])
+  expect saved_nest(tab) == ([:jago, :morwen, :tegen, :pip], 8) and tab.count(css(".wedged")) == 0
+}
+
+test "a choice can be made and taken back with only the keyboard" {
+  tab = open_saved(at_nest)
+  for key in ["tab", "enter", "enter", "tab", "space"] { tab.press(key) }
+  expect pressed(tab) == ["Morwen behind the stone"]
+
+  for _ in 0..7 { tab.press("tab") }
+  tab.press("enter")
+  expect saved_nest(tab) == ([:jago, :pip, :tegen, :morwen], 8)
+}
+
+// Back at the nest, when Jago has three feedings left behind the stone.
+const second_visit = Diary {
+  ..with_stone(until: 711),
+  entries: with_stone(until: 711).entries + [Entry { at: 705, move: :rope_down }],
+}
+
+test "Escape, or choosing nobody, leaves the stone's chick and its count alone" {
+  tab = open_saved(second_visit)
+  expect tab.is_visible("Jago has 3 feedings left behind the stone.")
+  before = saved_nest(tab)
+  tab.click("Pip behind the stone")
+  if each(true, false) {
+    tab.press("escape")
+  } else {
+    tab.click("Pip behind the stone")
+    tab.click("Put them back as they were")
+  }
+
+  expect tab.count(css(".weighing")) == 0 and saved_nest(tab) == before and before.1 == 3
+}
+
+test "a choice isn't carried over to a visit that's taken up from another tab" {
+  tab = open_saved(at_nest)
+  tab.click("Pip behind the stone")
+  tab.store(:local, "season", json.encode(second_visit))
+  expect tab.is_visible("At the nest, day 12") and pressed(tab).is_empty()
+}
+
+test "both choices can be made on a phone, where the way out is always in view" {
+  tab = open_saved(at_nest)
+  tab.resize(360, 640)
+  way_out = tab.bounding_box("Put them back as they were")
+  expect way_out.y + way_out.height <= 640.0 and not tab.overflows_horizontally(css(".weighing"))
+  for button in ["Tegen in front", "Pip behind the stone", "Put them back as chosen"] {
+    tab.tap(button)
+  }
+
+  expect saved_nest(tab) == ([:tegen, :jago, :morwen, :pip], 8)
 }

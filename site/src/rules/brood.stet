@@ -96,7 +96,7 @@ pub fn Brood.calls(self) -> [Noise; 4] {
 }
 
 pub spec fn Brood.looks_like(self, other: Brood) -> Bool {
-  @order == other.order and @wedged_for == other.wedged_for and every name: Name {
+  @order == other.order and @wedged_for == other.wedged_for and @stone_for == other.stone_for and every name: Name {
     @chick(name).noise == other.chick(name).noise and @chick(name).grubs == other.chick(name).grubs
   }
 }

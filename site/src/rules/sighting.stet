@@ -6,6 +6,7 @@ import ./names { Name }
 import ./parent { Parent }
 import ./season { Season }
 
+// `stone_for` is how many feedings it has left behind the stone, or 0 if it isn't there.
 pub data Sighting {
   key name: Name,
   days_old: Int,
@@ -13,6 +14,7 @@ pub data Sighting {
   noise: Noise,
   grubs: Int,
   is_wedged: Bool,
+  stone_for: Size,
 }
 
 // The parent that's at the nest. Both keep away while the rope is out.
@@ -30,6 +32,7 @@ pub fn chicks(season: Season) -> List<Sighting> {
     noise: if is_mealtime { season.brood.chick(name).noise } else { 0 },
     grubs: season.brood.chick(name).grubs,
     is_wedged: season.brood.wedged() == name,
+    stone_for: if season.brood.behind_stone() == name { season.brood.stone_for } else { 0 },
   })
 }
 

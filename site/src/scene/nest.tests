@@ -1,6 +1,6 @@
 import json
 import test_tabs { BrowserTab, becomes_true, css, wait }
-import ../playing { open_game, open_saved, routine }
+import ../playing { open_game, open_saved, put_back, routine }
 import ../rules/calendar
 
 with test_tabs
@@ -37,7 +37,7 @@ test "a reload on the rope shows no grub, and the next one flies to its chick" {
 
   tab.click("Resume")
   wait(2s)
-  tab.click("Pip in front")
+  put_back(tab, ["Pip in front"])
   expect becomes_true(5s, () => tab.count(css(".morsel")) == 1)
   expect tab.texts(css(".eaten")) == ["0 grubs", "0 grubs", "1 grub", "1 grub"]
   expect style_of(tab, ".morsel").contains("--x: 280px;")
