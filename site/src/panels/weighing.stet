@@ -38,9 +38,7 @@ pub view Weighing(visit: Visit) {
       }
     </ul>
     if sighting.chicks(game.season).first_where(chick => chick.stone_for > 0) is some(chick) {
-      <p>
-        "{chick.name.label} has {chick.stone_for.with_noun("feeding", "feedings")} left behind the stone."
-      </p>
+      <p>{chick.stone_report()}</p>
     }
     <div class="leave">
       <button class.primary={@chosen != Placing {}} on.click={game.play(:put_back(@chosen))}>

@@ -17,6 +17,10 @@ pub data Sighting {
   stone_for: Size,
 }
 
+pub fn Sighting.stone_report(self) -> Text {
+  "{@name.label} has {@stone_for.with_noun("feeding", "feedings")} left behind the stone."
+}
+
 // The parent that's at the nest. Both keep away while the rope is out.
 pub fn feeder(season: Season) -> Parent? {
   if season.rope != :stowed { return none }

@@ -26,6 +26,11 @@ figcaption {
 .twig { fill: none; stroke: #77553a; stroke-width: 3.5; stroke-linecap: round; }
 .pale { stroke: #a27e54; stroke-width: 2.5; }
 
+.rock { fill: #c3c0b8; stroke: #6d6963; stroke-width: 2; stroke-linejoin: round; }
+.facet { fill: #fff6; }
+.stone-count { fill: #26211f; font-size: 16px; font-weight: 600; }
+.figure { font-size: 25px; font-weight: 700; }
+
 .place { transition: transform 0.4s ease-in-out; }
 .tag rect { fill: #fbf5e6; }
 .wedged rect { stroke: #ffd75e; stroke-width: 7; paint-order: stroke; }

@@ -7,9 +7,17 @@ import ./chough { Grub }
 import ./nestling { Nestling }
 
 const rim_y = 262
+const stone_height = 60
 
 live chicks = sighting.chicks(game.season)
 live feeder = sighting.feeder(game.season)
+live behind_stone = @chicks.first_where(chick => chick.stone_for > 0)
+
+live description = if @behind_stone is some(chick) {
+  "The nest, through a telescope. {chick.stone_report()}"
+} else {
+  "The nest, through a telescope"
+}
 
 live caption = if @feeder is some(parent) {
   "A parent has {parent.patch.count_grubs(parent.grubs)} to give."
@@ -21,18 +29,34 @@ live caption = if @feeder is some(parent) {
 
 fn x_of(place: Place) -> Int { 280 + 112 * place }
 
+// A chick behind the stone stands just tall enough for its bill to clear it, even when it droops.
+fn y_of(chick: Sighting) -> F64 {
+  if chick.stone_for == 0 { return F64(rim_y) }
+  (F64(rim_y - stone_height) + 26.0 * nestling.size_of(chick)).round()
+}
+
 pub view Nest() {
   <figure class="nest" class.wet={game.season.weather() == :wet}>
-    <svg viewBox="0 0 700 320" role="img" aria-label="The nest, through a telescope">
+    <svg viewBox="0 0 700 320" role="img" aria-label={@description}>
       <Cave/>
+      if @behind_stone is none { <Stone/> }
       if @feeder is some(parent) { <Feeder parent={parent}/> }
       for chick in @chicks {
         <g
           class="place {chick.name.name}"
-          style.transform="translate({x_of(chick.place)}px, {rim_y}px)"
+          style.transform="translate({x_of(chick.place)}px, {y_of(chick)}px)"
         >
           <Nestling chick={chick} is_mealtime={@feeder is not none}/>
         </g>
+      }
+      if @behind_stone is some(chick) {
+        <Stone/>
+        <text class="stone-count" text-anchor="middle">
+          <tspan class="figure" x={x_of(3)} y={rim_y - 34}>"{chick.stone_for} "</tspan>
+          <tspan x={x_of(3)} y={rim_y - 17}>
+            if chick.stone_for == 1 { "feeding left" } else { "feedings left" }
+          </tspan>
+        </text>
       }
       <Twigs/>
       <text class="front" x="190" y="300">"front of the nest"</text>
@@ -66,6 +90,14 @@ view Cave() {
   <path fill="#6f625b" d="M 0 232 L 40 216 H 170 L 214 240 L 240 280 H 700 V 320 H 0 Z"/>
   <path fill="#93857a" d="M 0 232 L 40 216 H 170 L 190 227 L 60 230 L 0 244 Z"/>
   <ellipse cx="448" cy="256" rx="232" ry="24" fill="#e6dcc6"/>
+}
+
+// The last chick is drawn in front of the stone, unless it has been put behind it.
+view Stone() {
+  <g class="stone" transform="translate({x_of(3)} {rim_y - stone_height})">
+    <path class="rock" d="M -62 68 L -64 34 L -54 10 L -32 0 H 30 L 54 8 L 64 32 L 62 68 Z"/>
+    <path class="facet" d="M -64 34 L -54 10 L -32 0 H 30 L -28 6 L -48 16 Z"/>
+  </g>
 }
 
 view Feeder(parent: Parent) {
@@ -124,7 +156,7 @@ view Morsel(chick: Sighting) {
   <g
     class="morsel"
     style.--x="{x_of(chick.place)}px"
-    style.--y="{F64(rim_y) - 90.0 * nestling.size_of(chick)}px"
+    style.--y="{y_of(chick) - 90.0 * nestling.size_of(chick)}px"
   >
     <g class="arc"><g transform="scale(1.7)"><Grub/></g></g>
   </g>

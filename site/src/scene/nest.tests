@@ -1,7 +1,10 @@
 import json
 import test_tabs { BrowserTab, becomes_true, css, wait }
-import ../playing { open_game, open_saved, put_back, routine }
+import ../playing { open_game, open_saved, put_back, routine, with_stone }
 import ../rules/calendar
+import ../rules/diary { Diary, Entry }
+import ../rules/names { Name }
+import ../rules/placing { Placing }
 
 with test_tabs
 
@@ -73,4 +76,53 @@ test "once a saved season is resumed, no grub flies until the next is handed ove
   tab.click("Resume")
   expect becomes_true(5s, () => tab.count(css(".morsel")) > 0 or tab.texts(css(".eaten")) != eaten)
   expect tab.count(css(".morsel")) == 1 and tab.texts(css(".eaten")) != eaten
+}
+
+// Seed 2, with one visit that puts this chick behind the stone.
+fn stone_visit(name: Name, at: Int, until: Int) -> Diary {
+  leaving = Entry { at: at + 6, move: :put_back(Placing { stone: name }) }
+  Diary { seed: 2, now: until, entries: [Entry { at, move: :rope_down }, leaving] }
+}
+
+test "the stone's count drops as each feeding ends, from 8 to 1" {
+  (now, time, count) = each<(Int, Text, List<Text>)>(
+    (6, "06:30", ["8 feedings left"]),
+    (19, "09:45", ["8 feedings left"]),
+    (32, "13:00", ["8 feedings left"]),
+    (33, "13:15", ["7 feedings left"]),
+    (91, "11:45", ["2 feedings left"]),
+    (92, "12:00", ["1 feeding left"]),
+    (97, "13:15", ["1 feeding left"]),
+    (98, "13:30", []),
+  )
+
+  tab = open_saved(stone_visit(:tegen, at: 0, until: now))
+  expect tab.is_visible(time) and tab.texts(css(".stone-count")) == count
+  expect tab.count(css(".nest .stone")) == 1
+}
+
+test "a screen reader is told who is behind the stone" {
+  tab = open_saved(with_stone(until: 650))
+  expect tab.attribute(css(".nest svg"), "aria-label")
+    == "The nest, through a telescope. Jago has 8 feedings left behind the stone."
+}
+
+test "a grub that's won from behind the stone flies there" {
+  tab = open_saved(stone_visit(:tegen, at: 0, until: 6))
+  tab.click("Resume")
+  expect becomes_true(25s, () => tab.texts(css(".eaten"))[2] == "1 grub")
+  expect tab.count(css(".stone-count")) == 1
+  expect style_of(tab, ".place.tegen") == "transform: translate(616px, 223px);"
+  expect style_of(tab, ".morsel").starts_with("--x: 616px; --y: 151.4")
+}
+
+test "the smallest chick and the biggest both show a gape above the stone, and a name below it" {
+  (name, at, until) = each<(Name, Int, Int)>((:pip, 0, 13), (:jago, 1600, 1620))
+  tab = open_saved(stone_visit(name, at, until))
+  tab.set_reduced_motion(true)
+  stone = tab.bounding_box(css(".nest .stone"))
+  gape = tab.bounding_box(css(".{name.name} .begging .gape"))
+  expect tab.bounding_box(css(".nest svg")).y < gape.y and gape.y + gape.height < stone.y
+  expect stone.x < gape.x and gape.x + gape.width < stone.x + stone.width
+  expect tab.bounding_box(css(".tag text", text: name.label)).y > stone.y + stone.height
 }
