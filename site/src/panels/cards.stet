@@ -53,6 +53,10 @@ pub view FlightCards(flights: [Flight], landed: Int) {
           <span class="truth">
             "Ate {flown.grubs.with_noun("grub", "grubs")}. Its average bluff was {flown.bluff} above its hunger."
           </span>
+          visits = game.visits.count(visit => visit.placing.stone == flown.name)
+          if visits > 0 {
+            <span class="stone-visits">"You put it behind the stone at {visits.with_noun("visit", "visits")}."</span>
+          }
         } else {
           <span class="muted">"Yet to land"</span>
         }

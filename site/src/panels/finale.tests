@@ -1,6 +1,7 @@
 import test_tabs { BrowserTab, css, wait }
-import ../playing { open_saved, routine }
+import ../playing { open_saved, routine, with_stone }
 import ../rules/diary { Diary }
+import ../rules/placing { Placing }
 import ../rules/season { true_brood }
 
 with test_tabs
@@ -65,4 +66,31 @@ test "a flight that's in the air when another tab starts over doesn't count in t
   tab.store(:local, "season", `{"seed":5}`)
   wait(6s)
   expect tab.stored(:local, "season") == `{"seed":5}`
+}
+
+fn cards_with_stone(tab: BrowserTab) -> List<Bool> {
+  tab.texts(css(".flight")).map(card => card.contains("stone"))
+}
+
+test "only Jago's card speaks of the stone, and not until it has landed" {
+  diary = Diary { ..with_stone(until: 28 * 64), suspect: :jago, flown: 1 }
+  expect cards_with_stone(open_saved(diary)) == [false, false, false, false]
+
+  tab = open_saved(Diary { ..diary, flown: 4 })
+  expect cards_with_stone(tab) == [false, true, false, false]
+  expect tab.is_visible("You put it behind the stone at 1 visit.")
+  for index, grubs in [76, 144, 78, 47] {
+    expect tab.texts(css(".truth"))[index].starts_with("Ate {grubs} grubs.")
+  }
+}
+
+test "a card counts every visit that put its chick behind the stone" {
+  var diary = Diary { ..last_morning, suspect: :jago, flown: 4 }
+  for edit entry in diary.entries {
+    stone: Name = if entry.at < 6 * 64 { :morwen } else { :tegen }
+    if entry.move is :leave_nest(_) { entry.move = :put_back(Placing { front: :pip, stone }) }
+  }
+
+  expect open_saved(diary).texts(css(".stone-visits"))
+    == ["You put it behind the stone at 2 visits.", "You put it behind the stone at 7 visits."]
 }

@@ -1,10 +1,11 @@
 // The notebook's weighings as a table, with the latest visit first. It has all that's in the dots'
-// tooltips, which the keyboard can't reach.
+// tooltips, which the keyboard can't reach, and says whom each visit moved.
 import fields
 import extra/data_table { column }
 import ../rules/calendar
 import ../rules/names { Name }
 import ../rules/notebook { Visit }
+import ../rules/placing { Spot }
 import ../rules/reading { Reading }
 
 data Row { at: calendar.Tick, index: Int }
@@ -35,12 +36,19 @@ pub view Records(visits: [Visit]) {
     view cell(row, field) {
       if Name.from_name(field) is some(name) {
         <Figures found={reading.of_visit(visits[row.index], name)}/>
+        for spot in Spot.all {
+          if visits[row.index].placing.chick_for(spot) == name {
+            " " <mark class={spot.name}>"{name.label} {spot.label}"</mark>
+          }
+        }
       } else {
         "{calendar.day_of(row.at)}"
       }
     }
   </data_table.Table>
-  <p class="muted">"Each percentage is of the usual weight for the chick's age."</p>
+  <p class="muted">
+    "Each percentage is of the usual weight for the chick's age. At a visit with no tag, you moved nobody."
+  </p>
 }
 
 view Figures(found: Reading) {

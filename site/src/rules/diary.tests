@@ -70,3 +70,21 @@ test "a save that gives one chick both places can't be read" {
   expect json.try_decode<Diary>(saved) is not none
   expect json.try_decode<Diary>(saved.replace("jago", "pip")) is none
 }
+
+test "a reload at any time after using the stone changes nothing" {
+  var diary = Diary { seed: 2, now: 646, entries: [Entry { at: 640, move: :rope_down }] }
+  var season = diary.replay()
+  move = Move.put_back(Placing { front: :tegen, stone: :jago })
+  season.play(move)
+  diary.entries.push(Entry { at: 646, move })
+
+  // Jago comes out at tick 730. After that, a reload is tried every ten hours.
+  while not season.is_over() {
+    for _ in 0..if season.now < 740 { 1 } else { 40 } { season.tick() }
+    diary.now = season.now
+    var reloaded = json.decode<Diary>(json.encode(diary)).replay()
+    expect reloaded.brood == season.brood and reloaded.notebook == season.notebook
+    run_until(edit reloaded, 28 * 64)
+    expect Name.all.map(name => reloaded.brood.chick(name).grubs) == [76, 144, 78, 47]
+  }
+}
