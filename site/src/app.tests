@@ -1,5 +1,5 @@
 import test_tabs { BrowserTab, css, open_tab, wait }
-import ./playing { open_game, open_saved, routine }
+import ./playing { at_nest, open_game, open_saved, routine }
 import ./rules/calendar
 import ./rules/diary { Diary }
 import ./rules/names { Name }
@@ -124,6 +124,16 @@ test "the season waits while the help is read" {
   wait(10s)
   tab.click("Back to the cliff")
   expect tab.is_visible("05:00")
+}
+
+test "the help and the nest both explain the stone, and give the mark for crossing" {
+  tab = open_saved(at_nest)
+  expect tab.has_text(css(".weighing"), "behind the stone for 8")
+  expect tab.has_text(css(".weighing"), "needs 85% of usual")
+  tab.press("escape")
+  tab.click("How to play")
+  expect tab.has_text(css(".help"), "behind the stone stays last for 8 feedings")
+  expect tab.has_text(css(".help"), "takes 85% of the usual weight")
 }
 
 test "starting over asks first" {

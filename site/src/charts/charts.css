@@ -12,6 +12,9 @@ svg { display: block; width: 100%; overflow: visible; }
 
 polyline { fill: none; stroke: currentColor; stroke-width: 1.6; stroke-linejoin: round; }
 .divide { stroke: #8887; stroke-width: 1; stroke-dasharray: 3 3; }
+.crossing { color: var(--foreground); }
+polyline.crossing { stroke-width: 0.8; opacity: 0.75; }
+text.crossing { fill: currentColor; font-size: 11px; }
 
 /* The clear stroke makes a dot easier to point at. */
 circle { fill: currentColor; stroke: transparent; stroke-width: 6; }

@@ -1,11 +1,14 @@
 // The notebook's charts. They're given the visits and nothing else, so every dot is a weighing.
 import ../rules/calendar { ticks_per_day }
+import ../rules/flight { crossing_mark }
 import ../rules/handbook
 import ../rules/names { Name }
 import ../rules/notebook { Visit }
 import ../rules/reading { Reading, Verdict, honest_noise, leeway, thin }
 import ../scene/point { Point }
 import ./plot { Axes, Axis, Plot, outline }
+
+const crossing_label = "{crossing_mark}% to cross"
 
 // The chart widens as the chicks get older, so that the first visits aren't squeezed into a corner.
 fn growth_plot(visits: [Visit]) -> Plot {
@@ -30,6 +33,10 @@ fn handbook_curve(scale: Plot, percent: Int) -> List<Point> {
 
 pub view Growth(visits: [Visit]) {
   live scale = growth_plot(visits)
+  live crossing = handbook_curve(@scale, crossing_mark)
+
+  // The curve only rises, so a label that starts below it stays clear of it.
+  live label_at = @crossing[@crossing.size * 3 / 4] + Point(0, 13)
 
   <figure class="growth">
     <figcaption><h3>"Weight in grams"</h3><span class="key">"healthy range"</span></figcaption>
@@ -43,6 +50,8 @@ pub view Growth(visits: [Visit]) {
         points={outline(handbook_curve(@scale, 106) + handbook_curve(@scale, thin).reversed())}
       />
       <Axes plot={@scale} x_title="Days since hatching"/>
+      <polyline class="crossing" points={outline(@crossing)}/>
+      <text class="crossing" x={@label_at.x} y={@label_at.y}>{crossing_label}</text>
       for name in Name.all {
         history = reading.history(visits, name)
         <g class={name.name} style.color={name.color}>
@@ -79,6 +88,7 @@ fn zone(scale: Plot, from: Int, to: Int, excess: Int, edge: F64) -> Text {
 
 pub view Honesty(visits: [Visit]) {
   live scale = honesty_plot(visits)
+  live crossing = [@scale.at(F64(crossing_mark), 0.0), @scale.at(F64(crossing_mark), 100.0)]
 
   <figure class="honesty">
     <figcaption><h3>"Noise against need"</h3><span>"big dots are the latest"</span></figcaption>
@@ -94,6 +104,10 @@ pub view Honesty(visits: [Visit]) {
         class="divide"
         points={outline([@scale.at(F64(thin), 0.0), @scale.at(F64(thin), 100.0)])}
       />
+      <polyline class="crossing" points={outline(@crossing)}/>
+      <text class="crossing" x={@crossing[0].x - 5.0} y="24" text-anchor="end">
+        {crossing_label}
+      </text>
       <text class="note" x="40" y="24">{Verdict.hungry.label}</text>
       <text class="note bluffing" x="324" y="24" text-anchor="end">{Verdict.bluffing.label}</text>
       <text class="note spent" x="40" y="160">{Verdict.spent.label}</text>

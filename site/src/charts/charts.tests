@@ -104,3 +104,13 @@ test "the healthy range runs from 90% to 106% of the usual weight" with test_tab
   points = open_game().attribute(css(".healthy"), "points") else panic("it isn't drawn")
   expect points.contains("330.0 36.6 330.0 56.4")
 }
+
+test "both charts draw and label the mark for crossing" with test_tabs {
+  tab = open_game()
+  expect tab.texts(css("text.crossing")) == ["85% to cross", "85% to cross"]
+
+  // At 20 days, 85% of 248 g is 210.8 g. On the other chart, 85 is halfway from 60 to 110.
+  curve = tab.attribute(css(".growth polyline.crossing"), "points") else panic("it isn't drawn")
+  expect curve.ends_with(" 330.0 62.6")
+  expect tab.attribute(css(".honesty polyline.crossing"), "points") == "182.0 168.0 182.0 8.0"
+}

@@ -3,6 +3,7 @@ import widgets/dialog
 import ../game
 import ../rules/brood { stone_feedings, wedged_feedings }
 import ../rules/calendar
+import ../rules/flight { crossing_mark }
 import ../rules/names { Name }
 import ../rules/notebook { Visit }
 import ../rules/placing { Placing, Spot }
@@ -32,6 +33,7 @@ pub view Weighing(visit: Visit) {
       "call counts for little. A bluffer can learn there that noise doesn't pay, but the wrong chick "
       "goes hungry."
     </p>
+    <p>"To cross the water, a youngster needs " <strong>"{crossing_mark}% of usual"</strong> " on the last morning."</p>
     <ul>
       for name in Name.all {
         <OnTheScales name={name} found={reading.of_visit(visit, name)} chosen={edit @chosen}/>

@@ -11,6 +11,9 @@ pub table Landing | place: Str | story: Str {
   headland        | "Headland" | "rides the updraft all the way to the headland"
 }
 
+// A youngster needs this condition to cross the water.
+pub const crossing_mark = 85
+
 table landing_for(condition: Int) -> Landing {
   ..70   => :rocks
   70..85 => :sandbar
@@ -27,6 +30,13 @@ pub fn of_season(season: Season) -> List<Flight>? {
   // The flights tell the truth about the chicks, so there are none until the last morning.
   claim (result is none) == (season.now < season_ticks)
   claim if result is some(flights) { flights.map(flight => flight.name) == Name.all }
+
+  // The mark that the player is given is just what it takes to cross.
+  claim if result is some(flights) {
+    every flown in flights {
+      flown.is_strong() == (season.brood.chick(flown.name).condition() >= crossing_mark)
+    }
+  }
 
   if season.is_over() { of_brood(season.brood) } else { none }
 }
