@@ -11,7 +11,7 @@ table course(landing: Landing) -> (Point, Point) {
   :rocks    => (Point(742, 556), Point(700, 280))
   :sandbar  => (Point(520, 506), Point(620, 210))
   :stack    => (Point(340, 322), Point(560, 90))
-  :headland => (Point(104, 196), Point(480, -110))
+  :headland => (Point(104, 196), Point(480, -10))
 }
 
 // Where a youngster is, when it has flown this share of the way.
