@@ -111,7 +111,7 @@ pub view Honesty(visits: [Visit]) {
       <text class="note" x="40" y="24">{Verdict.hungry.label}</text>
       <text class="note bluffing" x="324" y="24" text-anchor="end">{Verdict.bluffing.label}</text>
       <text class="note spent" x="40" y="160">{Verdict.spent.label}</text>
-      <text class="note" x="324" y="160" text-anchor="end">{Verdict.thriving.label}</text>
+      <ThrivingNote room={324.0 - @scale.at(F64(thin), 0.0).x}/>
       for name in Name.all {
         <g class={name.name} style.color={name.color}>
           for found in reading.history(visits, name) {
@@ -121,6 +121,20 @@ pub view Honesty(visits: [Visit]) {
       }
     </svg>
   </figure>
+}
+
+// Very thin chicks stretch the scale, which leaves room for only one word to a line.
+view ThrivingNote(room: F64) {
+  <text class="note" x="324" y="160" text-anchor="end">
+    if room >= 70.0 {
+      {Verdict.thriving.label}
+    } else {
+      for line, word in Verdict.thriving.label.split(' ').list() key line {
+        if line > 0 { " " }
+        <tspan x="324" y={146 + 14 * line}>{word}</tspan>
+      }
+    }
+  </text>
 }
 
 view Dot(name: Name, found: Reading, at: Point) {

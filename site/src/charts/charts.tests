@@ -1,5 +1,6 @@
 import test_tabs { becomes_true, css, wait }
 import ../playing { climb_down, open_game, open_saved, routine }
+import ../rules/diary { Diary, Entry }
 
 test "the charts have no dots without a visit, and four more for each one" with test_tabs {
   tab = open_game()
@@ -113,4 +114,25 @@ test "both charts draw and label the mark for crossing" with test_tabs {
   curve = tab.attribute(css(".growth polyline.crossing"), "points") else panic("it isn't drawn")
   expect curve.ends_with(" 330.0 62.6")
   expect tab.attribute(css(".honesty polyline.crossing"), "points") == "182.0 168.0 182.0 8.0"
+}
+
+// A player who never leaves the rope starves the brood, which stretches the scale of conditions.
+fn starved_until_scale_starts_at(low: Int) -> Diary {
+  var diary = Diary { seed: 2 }
+  while honesty_plot(diary.replay().notebook.visits).x.low != low {
+    diary.entries.push(Entry { at: diary.now, move: :rope_down })
+    diary.entries.push(Entry { at: diary.now + 6, move: :leave_nest(none) })
+    diary.now += 12
+  }
+
+  diary
+}
+
+test "the labels for plump chicks stay on their side of the dividing line" with test_tabs {
+  set_time_limit(120s)
+  tab = open_saved(starved_until_scale_starts_at(each(0, 10, 20, 30, 40)))
+  line = tab.bounding_box(css(".divide"))
+  for label in ["Doing well", "Bluffing"] {
+    expect tab.bounding_box(css(".honesty .note", text: label)).x > line.x + line.width
+  }
 }
