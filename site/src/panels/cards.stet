@@ -55,7 +55,9 @@ pub view FlightCards(flights: [Flight], landed: Int) {
           </span>
           visits = game.visits.count(visit => visit.placing.stone == flown.name)
           if visits > 0 {
-            <span class="stone-visits">"You put it behind the stone at {visits.with_noun("visit", "visits")}."</span>
+            <span class="stone-visits">
+              "You put it behind the stone at {visits.with_noun("visit", "visits")}."
+            </span>
           }
         } else {
           <span class="muted">"Yet to land"</span>

@@ -25,15 +25,18 @@ pub view Weighing(visit: Visit) {
     <p>
       "You can put one chick "
       <strong>"in front"</strong>
-      " for {wedged_feedings} feedings, where it "
-      "will be noticed and can rest from the jostling."
+      " for {wedged_feedings} feedings, where it will be noticed and can rest from the jostling."
     </p>
     <p>
       "You can put another " <strong>"behind the stone"</strong> " for {stone_feedings}, where its "
       "call counts for little. A bluffer can learn there that noise doesn't pay, but the wrong chick "
       "goes hungry."
     </p>
-    <p>"To cross the water, a youngster needs " <strong>"{crossing_mark}% of usual"</strong> " on the last morning."</p>
+    <p>
+      "To cross the water, a youngster needs "
+      <strong>"{crossing_mark}% of usual"</strong>
+      " on the last morning."
+    </p>
     <ul>
       for name in Name.all {
         <OnTheScales name={name} found={reading.of_visit(visit, name)} chosen={edit @chosen}/>

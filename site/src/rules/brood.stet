@@ -18,10 +18,13 @@ pub type Brood {
   pub readonly order: [Name; 4] = [:morwen, :jago, :tegen, :pip],
   pub readonly wedged_for: Size = 0,
   pub readonly stone_for: Size = 0,
-  stone_counts_feeding: Bool = false,
+  pub readonly stone_counts_feeding: Bool = false,
 }
   // However they jostle, every chick keeps a place in the nest.
   claim every name: Name { @order.has(name) }
+  // Stays behind the stone never pile up, and only one that's under way can be counted down.
+  claim @stone_for <= 8
+  claim if @stone_counts_feeding { @stone_for > 0 }
   // Chicks change places only by jostling or being moved, and never at a parent's whim.
   claim every pub method except [clamor, put_back] { @order == old @order }
   // There's just one way to get a grub, or any food.
@@ -96,9 +99,13 @@ pub fn Brood.calls(self) -> [Noise; 4] {
 }
 
 pub spec fn Brood.looks_like(self, other: Brood) -> Bool {
-  @order == other.order and @wedged_for == other.wedged_for and @stone_for == other.stone_for and every name: Name {
-    @chick(name).noise == other.chick(name).noise and @chick(name).grubs == other.chick(name).grubs
-  }
+  @order == other.order
+    and @wedged_for == other.wedged_for
+    and @stone_for == other.stone_for
+    and every name: Name {
+      @chick(name).noise == other.chick(name).noise
+        and @chick(name).grubs == other.chick(name).grubs
+    }
 }
 
 // The chick that a parent would choose now, going by the places and the calls.
@@ -121,7 +128,7 @@ pub fn Brood.feed(edit self, food: Size) -> Name {
 
 // Two nests that look and sound the same get the same choice, however their hunger differs.
 pub proof fn hunger_is_hidden(one: Brood, other: Brood, food: Size) {
-  require one.order == other.order
+  require one.order == other.order and one.behind_stone() == other.behind_stone()
   require every name: Name { one.chick(name).noise == other.chick(name).noise }
   claim who_is_fed(one, food) == who_is_fed(other, food)
 }
@@ -160,9 +167,34 @@ fn Brood.contest(edit self, place: Place, edit rng: Rng) {
 
 // The player puts the chicks back after weighing them.
 pub fn Brood.put_back(edit self, placing: Placing) {
+  claim @is_as_placed(old self, placing)
+
   if placing.front is some(name) { @lift_to_front(name) }
   if placing.stone is some(name) { @put_behind_stone(name) }
 }
+
+// Whether the nest is just as these choices should leave it.
+pub spec fn Brood.is_as_placed(self, earlier: Brood, placing: Placing) -> Bool {
+  (@wedged(), Int(@wedged_for))
+      == stay_after(placing.front, placing.stone, earlier.wedged(), earlier.wedged_for)
+    and (@behind_stone(), Int(@stone_for))
+      == stay_after(placing.stone, placing.front, earlier.behind_stone(), earlier.stone_for)
+    and every one: Name {
+      every other: Name {
+        placing.has(one)
+          or placing.has(other)
+          or @is_ahead(one, other) == earlier.is_ahead(one, other)
+      }
+    }
+}
+
+// Who has one end of the nest after a visit, and for how many feedings.
+spec fn stay_after(chosen: Name?, for_other_end: Name?, holder: Name?, left: Int) -> (Name?, Int) {
+  if chosen is not none { return (chosen, 8) }
+  if holder == for_other_end { (none, 0) } else { (holder, left) }
+}
+
+spec fn Brood.is_ahead(self, one: Name, other: Name) -> Bool { @place_of(one) < @place_of(other) }
 
 // Moves a chick to the front. The others stay in their order.
 fn Brood.lift_to_front(edit self, name: Name) {
@@ -203,7 +235,16 @@ pub fn Brood.grow(edit self) {
   claim @order == old @order and @calls() == old @calls()
   claim every name: Name { @chick(name).age == (old self).chick(name).age + 1 }
   claim if @wedged_for > 0 { @chick(@order[0]).has_rested((old self).chick(@order[0])) }
+  claim if @behind_stone() is some(name) {
+    @chick(name) == grown_without_rest((old self).chick(name))
+  }
 
   wedged = @wedged().map(name => Int(name))
   for index, edit chick in @chicks { chick.grow(is_resting: wedged == index) }
+}
+
+spec fn grown_without_rest(chick: Chick) -> Chick {
+  var grown = chick
+  grown.grow(is_resting: false)
+  grown
 }

@@ -4,9 +4,11 @@ import ./names { Name }
 // One chick can't have both.
 pub data Placing { front: Name? = none, stone: Name? = none } where front is none or front != stone
 
+pub spec fn Placing.has(self, name: Name) -> Bool { @front == name or @stone == name }
+
 pub table Spot | label: Str {
-  front | "in front"
-  stone | "behind the stone"
+  front        | "in front"
+  stone        | "behind the stone"
 }
 
 pub fn Placing.chick_for(self, spot: Spot) -> Name? {
@@ -21,7 +23,8 @@ pub fn Placing.chick_for(self, spot: Spot) -> Name? {
 pub fn Placing.toggle(edit self, name: Name, spot: Spot) {
   claim every other: Spot {
     earlier = (old self).chick_for(other)
-    @chick_for(other) == if earlier == name { none } else if other == spot { some(name) } else { earlier }
+    @chick_for(other)
+      == if earlier == name { none } else if other == spot { some(name) } else { earlier }
   }
 
   front: Name? = if @front == name { none } else { @front }

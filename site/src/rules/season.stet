@@ -69,15 +69,28 @@ pub type Season {
   claim if @rope == :at_nest {
     @notebook.visits.last() is some(visit) and visit.placing == Placing {}
   }
-  // Unless the player moves it, a lifted chick keeps the front until its feedings are used up.
+  // Unless a visit displaces it, a lifted chick keeps the front until its feedings are used up.
   // Each counts as a parent steps up, so the rest of a beakful that a visit interrupted is extra.
   claim every method except [play, leave_nest] {
     @brood.wedge_has_held(old @brood, Parent.step_up_to_nest.calls.size)
   }
+  // Only the player puts a chick behind the stone, and it stays last for as long as it's there.
+  claim every method except [play, leave_nest] {
+    if @brood.stone_for > 0 {
+      old @brood.stone_for > 0 and @brood.order[3] == old @brood.order[3]
+    }
+  }
+  // Its stay gets shorter by one as each beakful ends, and at no other time.
+  claim every method except [play, leave_nest] {
+    @beakfuls_until_freed() == max(old @beakfuls_until_freed() - Brood.settle.calls.size, 0)
+  }
+  // The feeding that it's counting is one that is under way.
+  claim if @brood.stone_counts_feeding { @is_feeding() }
 
 // The season opens as the mother lands with the first beakful, and the father sets out.
 pub fn Season.new(seed: Int) -> Season {
   claim result.notebook.visits.is_empty() and result.rope == :stowed
+  claim result.brood.stone_for == 0
   claim every Clifftop.dig(_, dug) returned _ { dug == result.parents[0].patch }
 
   var rng = random.new(seed), clifftop = Clifftop()
@@ -102,6 +115,16 @@ pub fn Season.is_running(self) -> Bool { not @is_over() and @rope != :at_nest }
 pub fn Season.can_rope_down(self) -> Bool { @rope == :stowed and @now + visit_ticks < season_ticks }
 
 pub fn Season.forget_last_fed(edit self) { @last_fed = none }
+
+spec fn Season.is_feeding(self) -> Bool {
+  @parents[0].stage == :feeding or @parents[1].stage == :feeding
+}
+
+// How many more beakfuls will end with a chick behind the stone, including one that isn't counted.
+spec fn Season.beakfuls_until_freed(self) -> Int {
+  has_extra = @brood.stone_for > 0 and @is_feeding() and not @brood.stone_counts_feeding
+  @brood.stone_for + if has_extra { 1 } else { 0 }
+}
 
 // Whether two seasons agree in all that the player has seen, heard and written down. The chicks'
 // weights, stomachs, energy and habits may differ.
@@ -129,6 +152,15 @@ pub fn Season.play(edit self, move: Move) {
   claim if chosen.front is some(name) { @brood.order[0] == name and @brood.wedged_for == 8 }
   claim if chosen.stone is some(name) { @brood.order[3] == name and @brood.stone_for == 8 }
   claim if chosen == Placing {} { identical(@brood, old @brood) }
+  claim @brood.is_as_placed(old @brood, chosen)
+
+  // The stone's eight come after any beakful that the visit interrupted. A chick that's left there
+  // comes out just when it would have.
+  claim if chosen.stone is not none {
+    @beakfuls_until_freed() == if @is_feeding() { 9 } else { 8 }
+  } else {
+    @brood.stone_for == 0 or @beakfuls_until_freed() == old @beakfuls_until_freed()
+  }
 
   // The choices are noted beside this visit. No move writes down a weight, or changes another
   // visit.
@@ -307,6 +339,12 @@ fn Season.run_errand(edit self, who: ParentIndex) {
       chick.has_kept_habit_and_memory(earlier)
     }
   }
+
+  // A beakful ends with its last grub, which is the only time that the stone's count can drop.
+  spec is_last_grub = is_giving and old @parents[who].grubs == 1
+  claim Brood.settle.calls.size == if is_last_grub { 1 } else { 0 }
+  claim @brood.stone_for
+    == if is_last_grub { @beakfuls_until_freed() } else { old @brood.stone_for }
 
   // A parent that isn't giving gets one tick further, unless it has to wait for its mate.
   claim if not is_giving {
