@@ -346,6 +346,11 @@ fn Season.run_errand(edit self, who: ParentIndex) {
   claim @brood.stone_for
     == if is_last_grub { @beakfuls_until_freed() } else { old @brood.stone_for }
 
+  // A laden parent's beak changes only by the grub that it gives.
+  claim if old @parents[who].grubs > 0 {
+    @parents[who].grubs == old @parents[who].grubs - if is_giving { 1 } else { 0 }
+  }
+
   // A parent that isn't giving gets one tick further, unless it has to wait for its mate.
   claim if not is_giving {
     @parents[who].ticks_until_laden() == max(old @parents[who].ticks_until_laden() - 1, 0)
