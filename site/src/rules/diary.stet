@@ -36,6 +36,12 @@ pub fn Diary.replay(self) -> Season {
   season
 }
 
+// The diary as it stood at an earlier time, with any moves that were made at exactly that time.
+pub fn Diary.wound_back(self, to: Tick) -> Diary {
+  kept = @entries.find_where(entry => entry.at > to) else @entries.size
+  Diary { ..self, now: to, entries: @entries[..kept] }
+}
+
 fn run_until(edit season: Season, tick: Tick) {
   while season.now < tick and season.is_running() { season.tick() }
 }

@@ -1,0 +1,87 @@
+import ./diary { Diary, Entry }
+import ./placing { Placing }
+import ./season { Move, true_brood }
+
+test "a press goes back four hours, or to the start, and not from the start or the last morning" {
+  (now, expected) =
+    each<(Int, Tick?)>((0, none), (1, 0), (16, 0), (17, 1), (132, 116), (1791, 1775), (1792, none))
+
+  expect target(Diary { seed: 2, now }.replay()) == expected
+}
+
+test "a press goes back past a descent, but stops at a weighing" {
+  // The rope goes out at 100, reaches the nest at 106, and is in again at 112.
+  (now, expected) = each<(Int, Tick?)>(
+    (100, 84),
+    (105, 89),
+    (106, none),
+    (107, 106),
+    (112, 106),
+    (122, 106),
+    (123, 107),
+  )
+
+  visit = [Entry { at: 100, move: :rope_down }, Entry { at: 106, move: :put_back(Placing {}) }]
+  entries = visit.filter(entry => entry.at <= now)
+  expect target(Diary { seed: 2, now, entries }.replay()) == expected
+}
+
+type Wait = Int where 1 <= it <= 40
+type Step = play(Move) | wait(Wait) | wind_back
+
+// The model keeps a copy of the season for each tick, and goes back through them one at a time.
+fn wind_back_slowly(edit moments: List<Season>) {
+  if moments[moments.size - 1].is_over() { return }
+  dots = moments[moments.size - 1].notebook.visits.size
+  for _ in 0..16 {
+    if moments.size == 1 or moments[moments.size - 2].notebook.visits.size < dots { return }
+    _ = moments.pop()
+  }
+}
+
+fn expect_same(season: Season, other: Season) {
+  expect season.now == other.now and season.seed == other.seed and season.rope == other.rope
+  expect true_brood(season) == true_brood(other) and season.parents == other.parents
+  expect season.notebook == other.notebook and season.clifftop == other.clifftop
+}
+
+test "however play and winding back are mixed, the season is just as it was then" (
+  seed: Int,
+  steps: List<Step>,
+) {
+  var season = Season(seed), diary = Diary { seed }
+  var moments: List<Season> = [Season(seed)]
+  for step in steps + [Step.wind_back, Step.wind_back] {
+    match step {
+      :play(move) => {
+        diary.entries.push(Entry { at: season.now, move })
+        season.play(move)
+        moments[season.now] = season
+      }
+      :wait(ticks) => for _ in 0..ticks {
+        season.tick()
+        if season.now == moments.size { moments.push(season) }
+      }
+      :wind_back => {
+        visits = season.notebook.visits
+        wind_back_slowly(edit moments)
+        if target(season) is some(earlier) {
+          diary = diary.wound_back(earlier)
+          season = diary.replay()
+        }
+
+        expect_same(season, moments[moments.size - 1])
+        expect season.notebook.visits == visits
+      }
+    }
+  }
+
+  // The luck that's still to come is the same too.
+  var original = moments.pop() else panic("the first moment is always kept")
+  for _ in 0..200 {
+    season.tick()
+    original.tick()
+  }
+
+  expect_same(season, original)
+}
