@@ -4,6 +4,7 @@ import ./rules/calendar { ticks_per_hour }
 import ./rules/diary { Diary, Entry }
 import ./rules/names { Name }
 import ./rules/season { Move }
+import ./rules/winding
 
 const milliseconds_per_tick = 250.0
 
@@ -25,6 +26,7 @@ pub var pace = Pace.steady
 pub var between_ticks = 0.0
 
 pub live visits = @season.notebook.visits
+pub live can_wind_back = winding.target(@season) is not none
 pub live suspect = @saved.value.suspect
 pub live flown = @saved.value.flown
 
@@ -52,6 +54,12 @@ pub fn rope_down() {
   if not @season.can_rope_down() { return }
   @is_playing = true
   play(:rope_down)
+}
+
+pub fn wind_back() {
+  earlier = winding.target(@season) else return
+  save(@saved.value.wound_back(earlier))
+  load()
 }
 
 pub fn accuse(name: Name) { save(Diary { ..@saved.value, suspect: name }) }

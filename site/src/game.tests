@@ -64,6 +64,7 @@ test "whatever is done in a tab that missed a save, it keeps that save and shows
     (second_day, ["Resume"], []),
     (second_day, ["Resume"], ["Pause"]),
     (second_day, [], ["Ant bank"]),
+    (second_day, [], ["Wind back"]),
     (second_day, [], ["Rope down and weigh"]),
     (second_day, [], ["Start over", "Leave this brood"]),
     (Diary { ..routine(until: 128), now: 133 }, ["4×", "Resume"], []),

@@ -4,10 +4,11 @@ import ./game
 import ./panels/gates
 import ./rules/clifftop { Patch }
 
-pub type Shortcut = pause | rope_down | gate(Patch)
+pub type Shortcut = pause | wind_back | rope_down | gate(Patch)
 
 pub const commands: List<Command<Shortcut>> = [
   Command { id: Shortcut.pause, label: "Pause or resume", keys: "p" },
+  Command { id: Shortcut.wind_back, label: "Wind back", keys: "b" },
   Command { id: Shortcut.rope_down, label: "Rope down", keys: "r" },
 ]
   + Patch.all.map(patch => Command {
@@ -23,6 +24,7 @@ pub fn press(event: KeyEvent) {
   shortcut = @listener.press(event, commands) else return
   match shortcut {
     :pause => game.toggle_pause()
+    :wind_back => game.wind_back()
     :rope_down => game.rope_down()
     :gate(patch) => gates.toggle(patch)
   }

@@ -41,6 +41,7 @@ view WeatherIcon(weather: Weather) {
 
 view Controls() {
   <div class="row controls">
+    <button disabled={not game.can_wind_back} on.click={game.wind_back()}>"Wind back"</button>
     <button class="play" class.primary={not game.is_playing} on.click={game.toggle_pause()}>
       if game.is_playing {
         <Icon name={icons.pause}/>
