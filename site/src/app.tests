@@ -136,6 +136,17 @@ test "the help and the nest both explain the stone, and give the mark for crossi
   expect tab.has_text(css(".help"), "takes 85% of the usual weight")
 }
 
+test "the help explains winding back, and lists its key, which does nothing meanwhile" {
+  tab = open_saved(Diary { seed: 2, now: 32 })
+  tab.click("How to play")
+  expect tab.has_text(css(".help"), "Wind back takes the season back 4 hours")
+  expect tab.has_text(css(".help"), "as far as your latest weighing")
+  expect tab.has_text(css(".help .keys"), "Wind back")
+  tab.press("b")
+  tab.click("Back to the cliff")
+  expect tab.is_visible("13:00")
+}
+
 test "starting over asks first" {
   tab = open_saved(routine(until: 5 * 64))
   tab.click("Start over")

@@ -4,6 +4,7 @@ import widgets/shortcuts
 import ../keys
 import ../rules/brood { stone_feedings }
 import ../rules/flight { crossing_mark }
+import ../rules/winding { hours_per_press }
 
 pub view Help(on.close) {
   <dialog.Dialog class="help" aria-label="Help" on.close={on.close()}>
@@ -35,6 +36,13 @@ pub view Help(on.close) {
       "third as much as one from the front. It still begs and tires. A bluffer can learn there that "
       "noise doesn't pay, but the wrong chick goes hungry. To free it early, put it in front or put "
       "another behind the stone."
+    </p>
+    <h3>"Take a second chance"</h3>
+    <p>
+      "Wind back takes the season back {hours_per_press} hours, not counting the night, and pauses it. "
+      "Patches that you've opened or closed since then are put back, and the same moves bring the "
+      "same luck. Press again to go further, as far as your latest weighing, so that you lose no "
+      "dots. There's no winding forward, and no winding back on the last morning."
     </p>
     <shortcuts.Sheet class="wide-only keys" commands={keys.commands}/>
     <button class="primary" on.click={on.close()}>"Back to the cliff"</button>
