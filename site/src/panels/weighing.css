@@ -22,9 +22,12 @@ svg { width: 7rem; }
   from { transform: translateY(-8px); }
 }
 
+/* On a phone each balance hangs beside its figures, so that all four chicks fit the screen. */
 @media (max-width: 38rem) {
-  ul { grid-template-columns: 1fr 1fr; }
-  svg { width: 3.6rem; }
-  p { font-size: 0.8rem; }
-  li button { min-height: 2.75rem; }
+  .weighing { padding: 1rem 0.75rem 0; }
+  ul { grid-template-columns: 1fr 1fr; margin-block: 0.75rem 0.5rem; }
+  li { grid-template-columns: minmax(0, 3.2rem) 1fr; justify-items: start; }
+  svg { grid-area: 1 / 1 / span 4; align-self: center; width: 100%; }
+  p, .condition { font-size: 0.8rem; }
+  li button { grid-column: span 2; min-height: 2.75rem; }
 }

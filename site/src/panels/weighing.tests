@@ -1,5 +1,5 @@
 import json
-import test_tabs { BrowserTab, becomes_true, css, wait }
+import test_tabs { BrowserTab, becomes_true, css, open_blank_tab, wait }
 import ../playing { at_nest, climb_down, open_game, open_saved, put_back, with_stone }
 import ../rules/diary { Diary, Entry }
 
@@ -138,4 +138,40 @@ test "both choices can be made on a phone, where the way out is always in view" 
   }
 
   expect saved_nest(tab) == ([:tegen, :jago, :morwen, :pip], 8)
+}
+
+// Back at the nest late in a neglected season, with the longest name behind the stone.
+const late_visit = Diary {
+  seed: 2,
+  now: 1318,
+  entries: [
+    Entry { at: 1300, move: :rope_down },
+    Entry { at: 1306, move: :put_back(Placing { stone: :morwen }) },
+    Entry { at: 1312, move: :rope_down },
+  ],
+}
+
+test "a phone of 390 by 800 shows all four chicks' figures and buttons without scrolling" {
+  (diary, verdict) = each<(Diary, Text)>((second_visit, "Hungry"), (late_visit, "Too tired to ask"))
+
+  // A touch screen gets larger text and buttons.
+  tab = open_blank_tab()
+  tab.add_touch_screen()
+  tab.resize(390, 800)
+  tab.visit("/")
+  tab.store(:local, "season", json.encode(diary))
+  expect tab.has_text(css(".weighing"), "left behind the stone")
+  expect tab.has_text(css(".weighing"), verdict)
+    and not tab.overflows_horizontally(css(".weighing"))
+
+  way_out = tab.bounding_box(css(".leave"))
+  expect way_out.y + way_out.height <= 800.0
+  for chick in 1..=4 {
+    cell = tab.bounding_box(css(".weighing li:nth-child({chick})"))
+    for part in [".grams", ".condition", ".verdict", ".front", ".stone"] {
+      box = tab.bounding_box(css(".weighing li:nth-child({chick}) {part}"))
+      expect 0.0 < box.y and box.y + box.height <= way_out.y
+      expect cell.x <= box.x and (box.x + box.width).round() <= (cell.x + cell.width).round()
+    }
+  }
 }
