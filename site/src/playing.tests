@@ -1,6 +1,6 @@
 // Steps that the page tests share.
 import json
-import test_tabs { BrowserTab, open_tab, wait }
+import test_tabs { BrowserTab, open_blank_tab, open_tab, wait }
 import ./rules/clifftop { Patch }
 import ./rules/diary { Diary, Entry }
 import ./rules/placing { Placing }
@@ -49,6 +49,16 @@ pub fn routine(until: Int) -> Diary {
 
 pub fn open_saved(diary: Diary) -> BrowserTab {
   tab = open_game()
+  tab.store(:local, "season", json.encode(diary))
+  tab
+}
+
+// A touch screen gets larger text and buttons.
+pub fn open_on_phone(diary: Diary, width: Int) -> BrowserTab {
+  tab = open_blank_tab()
+  tab.add_touch_screen()
+  tab.resize(width, 800)
+  tab.visit("/")
   tab.store(:local, "season", json.encode(diary))
   tab
 }

@@ -22,16 +22,15 @@ h1 em { color: var(--primary-text); }
   .weather { min-width: 12.6rem; gap: 0.3rem; font-size: 0.85rem; }
 }
 
-@media (max-width: 53rem) {
+@media (max-width: 55rem) {
   .controls { width: 100%; }
   .play { flex: 1; }
   .weather { min-width: 0; font-size: 0.78rem; }
 }
 
 /* The controls close up, to stay on one line of a phone. */
-@media (max-width: 29rem) {
+@media (max-width: 32rem) {
   .controls { gap: 0.25rem; }
-  .controls > button { gap: 0.2rem; padding-inline: 0.35rem; font-size: 0.8rem; }
-  .segmented button { padding-inline: 0.4rem; }
+  .controls button { gap: 0.2rem; padding-inline: 0.35rem; font-size: 0.8rem; }
   .play { min-width: 5rem; }
 }

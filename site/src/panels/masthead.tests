@@ -1,6 +1,8 @@
 import json
 import test_tabs { BrowserTab, becomes_true, css, wait }
-import ../playing { at_nest, climb_down, open_game, open_saved, put_back, with_stone }
+import ../playing {
+  at_nest, climb_down, open_game, open_on_phone, open_saved, put_back, with_stone,
+}
 import ../rules/diary { Diary, Entry }
 import ../rules/sighting
 
@@ -224,4 +226,12 @@ test "the button is beside Resume at any width, and the keys still work once it'
   expect tab.is_visible("05:00") and tab.is_disabled("Wind back")
   tab.press("p")
   expect tab.is_visible("Pause")
+}
+
+test "a phone has the clock's controls on one line, and a tap winds back" {
+  tab = open_on_phone(Diary { seed: 2, now: 32 }, width: each(360, 390))
+  button = tab.bounding_box("Wind back")
+  expect tab.bounding_box("4×").y < button.y + button.height
+  tab.tap("Wind back")
+  expect moment(tab) == "Day 1, 09:00: 1 1 1 0"
 }

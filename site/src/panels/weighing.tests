@@ -1,6 +1,8 @@
 import json
-import test_tabs { BrowserTab, becomes_true, css, open_blank_tab, wait }
-import ../playing { at_nest, climb_down, open_game, open_saved, put_back, with_stone }
+import test_tabs { BrowserTab, becomes_true, css, wait }
+import ../playing {
+  at_nest, climb_down, open_game, open_on_phone, open_saved, put_back, with_stone,
+}
 import ../rules/diary { Diary, Entry }
 
 with test_tabs
@@ -153,13 +155,7 @@ const late_visit = Diary {
 
 test "a phone of 390 by 800 shows all four chicks' figures and buttons without scrolling" {
   (diary, verdict) = each<(Diary, Text)>((second_visit, "Hungry"), (late_visit, "Too tired to ask"))
-
-  // A touch screen gets larger text and buttons.
-  tab = open_blank_tab()
-  tab.add_touch_screen()
-  tab.resize(390, 800)
-  tab.visit("/")
-  tab.store(:local, "season", json.encode(diary))
+  tab = open_on_phone(diary, width: 390)
   expect tab.has_text(css(".weighing"), "left behind the stone")
   expect tab.has_text(css(".weighing"), verdict)
     and not tab.overflows_horizontally(css(".weighing"))
