@@ -1,8 +1,6 @@
 import json
 import test_tabs { BrowserTab, becomes_true, css, wait }
-import ../playing {
-  at_nest, climb_down, open_game, open_on_phone, open_saved, put_back, with_stone,
-}
+import ../playing { at_nest, open_game, open_on_phone, open_saved, put_back, with_stone }
 import ../rules/diary { Diary, Entry }
 import ../rules/sighting
 

@@ -38,6 +38,9 @@ pub fn Diary.replay(self) -> Season {
 
 // The diary as it stood at an earlier time, with any moves that were made at exactly that time.
 pub fn Diary.wound_back(self, to: Tick) -> Diary {
+  claim result.seed == @seed and result.now == to
+  claim every entry in result.entries { entry.at <= to }
+
   kept = @entries.find_where(entry => entry.at > to) else @entries.size
   Diary { ..self, now: to, entries: @entries[..kept] }
 }

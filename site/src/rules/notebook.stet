@@ -20,6 +20,9 @@ pub type Notebook { pub readonly visits: List<Visit> = [], heard: List<[Noise; 4
 
 pub fn Notebook.new() -> Notebook { Notebook {} }
 
+// The time of the latest weighing, or the season's start if there has been none.
+pub fn Notebook.weighed_at(self) -> Tick { @visits.last()?.at else 0 }
+
 // Begging carries to the clifftop, so hearing it takes no visit.
 pub fn Notebook.listen(edit self, brood: Brood) {
   claim never uses Chick.true_weight

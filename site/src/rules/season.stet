@@ -65,6 +65,13 @@ pub type Season {
   }
   // Weights are written down only when `tick` says, and choices only when `play` says.
   claim every method except [tick, play, leave_nest] { @notebook.visits == old @notebook.visits }
+  // No visit is in the future, and the latest is the last in the notebook.
+  claim every visit in @notebook.visits { visit.at <= @notebook.weighed_at() }
+  claim if @rope == :at_nest {
+    @notebook.weighed_at() == @now
+  } else {
+    @notebook.weighed_at() <= @now
+  }
   // At the nest, the latest visit has no choices yet.
   claim if @rope == :at_nest {
     @notebook.visits.last() is some(visit) and visit.placing == Placing {}
