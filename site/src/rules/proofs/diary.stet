@@ -43,6 +43,7 @@ spec fn is_true_to_time(seed: Int, entries: [Entry], now: Tick) -> Bool {
   season.now == now and is_true_to_time(seed, entries[..entries.size - 1], last.at)
 }
 
+// The clock only goes forward, and any weighing on the way is later than its start.
 proof fn waiting_only_adds(start: Season, tick: Tick) {
   decreases tick - start.now
   claim if left_until(start, tick) is some(end) {
@@ -55,6 +56,7 @@ proof fn waiting_only_adds(start: Season, tick: Tick) {
   }
 }
 
+// Stopping the clock at any time since the latest weighing leaves the same visits.
 proof fn waiting_less(start: Season, tick: Tick, to: Tick) {
   require start.now <= to
   decreases tick - start.now
@@ -70,13 +72,6 @@ proof fn waiting_less(start: Season, tick: Tick, to: Tick) {
   }
 }
 
-proof fn moving_keeps_visits(start: Season, move: Move) {
-  claim if moved(start, move) is some(end) {
-    end.notebook.weighed_at() == start.notebook.weighed_at()
-      and (start.notebook.weighed_at() == start.now or end.notebook.visits == start.notebook.visits)
-  }
-}
-
 proof fn moves_are_past(seed: Int, entries: [Entry], now: Tick) {
   require is_true_to_time(seed, entries, now)
   claim every entry in entries { entry.at <= now }
@@ -86,6 +81,7 @@ proof fn moves_are_past(seed: Int, entries: [Entry], now: Tick) {
   if entries.last() is some(last) { moves_are_past(seed, entries[..entries.size - 1], last.at) }
 }
 
+// Moves since the latest weighing weren't made at the nest, so dropping them changes no visit.
 proof fn cutting_short(seed: Int, entries: [Entry], now: Tick, kept: Int, to: Tick) {
   require is_true_to_time(seed, entries, now) and to <= now
   require 0 <= kept <= entries.size
@@ -106,10 +102,6 @@ proof fn cutting_short(seed: Int, entries: [Entry], now: Tick, kept: Int, to: Ti
       waiting_less(season, now, to)
     } else {
       (earlier, last) = (entries[..entries.size - 1], entries[entries.size - 1])
-      if as_played(seed, earlier, last.at) is some(before) {
-        moving_keeps_visits(before, last.move)
-      }
-
       moves_are_past(seed, earlier, last.at)
       cutting_short(seed, earlier, last.at, kept, to)
     }
