@@ -1,9 +1,10 @@
 // Steps that the page tests share.
 import json
-import test_tabs { BrowserTab, open_blank_tab, open_tab, wait }
+import test_tabs { BrowserTab, css, open_blank_tab, open_tab, wait }
 import ./rules/clifftop { Patch }
 import ./rules/diary { Diary, Entry }
 import ./rules/placing { Placing }
+import ./scene/point { Point }
 
 // At four frames a second, each frame is one tick at the slowest speed.
 pub fn open_game() -> BrowserTab {
@@ -61,4 +62,29 @@ pub fn open_on_phone(diary: Diary, width: Int) -> BrowserTab {
   tab.visit("/")
   tab.store(:local, "season", json.encode(diary))
   tab
+}
+
+// Where a control is now, for a click that may come after it has gone.
+pub fn middle_of(tab: BrowserTab, target: Str) -> Point {
+  box = tab.bounding_box(target)
+  Point(box.x + box.width / 2.0, box.y + box.height / 2.0)
+}
+
+pub type Pointer = mouse | finger
+
+// Presses whatever is at this spot of a page that hasn't been scrolled, and holds on for a while.
+pub fn press_at(tab: BrowserTab, spot: Point, pointer: Pointer, held_for: Duration = 0s) {
+  match pointer {
+    :mouse => {
+      tab.point_at(css("html"), spot.x, spot.y)
+      tab.pointer_down()
+      wait(held_for)
+      tab.pointer_up()
+    }
+    :finger => {
+      tab.finger_down(css("html"), spot.x, spot.y)
+      wait(held_for)
+      tab.finger_up()
+    }
+  }
 }

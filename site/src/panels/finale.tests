@@ -1,5 +1,5 @@
 import test_tabs { BrowserTab, css, wait }
-import ../playing { open_saved, routine, with_stone }
+import ../playing { Pointer, middle_of, open_on_phone, open_saved, press_at, routine, with_stone }
 import ../rules/diary { Diary }
 import ../rules/placing { Placing }
 import ../rules/season { true_brood }
@@ -58,6 +58,29 @@ test "trying again keeps the brood, and a new brood doesn't" {
   expect tab.is_visible("Begin") and tab.count(css(".growth circle")) == 0
   saved = tab.stored(:local, "season") else panic("nothing was saved")
   expect saved.contains(`"seed":2,`) == (button == "Try again")
+}
+
+fn shows_result(tab: BrowserTab) -> Bool {
+  tab.texts(css(".outcome > *"))
+    == ["Two of the four crossed the water.", "They flew 955 m in all, on 345 grubs."]
+}
+
+test "clicking on and on through the last flight doesn't erase the result" {
+  set_time_limit(120s)
+  diary = Diary { seed: 2, now: 28 * 64, suspect: :jago, flown: 3 }
+  pointer = each<Pointer>(:mouse, :finger)
+  tab = if pointer == :finger { open_on_phone(diary, width: 390) } else { open_saved(diary) }
+  tab.set_frame_rate(4)
+  spot = middle_of(tab, "Let Pip fly")
+  for _ in 0..25 {
+    press_at(tab, spot, pointer)
+    wait(400ms)
+  }
+
+  if tab.is_visible("Cancel") { tab.click("Cancel") }
+  expect shows_result(tab)
+  tab.reload()
+  expect shows_result(tab)
 }
 
 test "a flight that's in the air when another tab starts over doesn't count in the new season" {
