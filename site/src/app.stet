@@ -19,6 +19,9 @@ import ./scene/nest { Nest }
 // Every save goes by the one function that looks for a newer season first.
 claim never uses Storage.set except [game.save]
 
+// No button replaces the season with a fresh one until the player has said yes to a question.
+claim before game.start(_) { dialog.confirm returned true }
+
 view Page() {
   <main class.paused={not game.is_playing} on.keydown={keys.press(event)}>
     <Masthead/>
