@@ -10,6 +10,7 @@ import ./panels/finale { Finale }
 import ./panels/gates { Gates }
 import ./panels/masthead { Masthead }
 import ./panels/narrator { Narrator }
+import ./panels/restart
 import ./panels/weighing { Weighing }
 import ./rules/advice
 import ./rules/flight
@@ -40,7 +41,7 @@ view Page() {
     if game.season.rope == :at_nest and game.visits.last() is some(visit) {
       <Weighing visit={visit} key="{game.season.seed} {visit.at}"/>
     }
-    <dialog.ConfirmDialog/>
+    <restart.Question/>
     <toasts.ToastList/>
     <tooltips.Tooltips/>
   </main>

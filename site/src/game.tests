@@ -71,8 +71,8 @@ test "whatever is done in a tab that missed a save, it keeps that save and shows
     (Diary { ..routine(until: 128), now: 134 }, [], ["Pip in front", "Put them back as chosen"]),
     (last_morning, [], ["Jago"]),
     (last_morning, ["Jago"], ["Let Morwen fly"]),
-    (Diary { ..last_morning, suspect: :pip, flown: 4 }, [], ["Try again"]),
-    (Diary { ..last_morning, suspect: :pip, flown: 4 }, [], ["New brood"]),
+    (Diary { ..last_morning, suspect: :pip, flown: 4 }, [], ["Try again", "Back to day 1"]),
+    (Diary { ..last_morning, suspect: :pip, flown: 4 }, [], ["New brood", "Leave this brood"]),
   )
 
   tab = open_saved(start)

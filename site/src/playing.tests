@@ -72,17 +72,21 @@ pub fn middle_of(tab: BrowserTab, target: Str) -> Point {
 
 pub type Pointer = mouse | finger
 
-// Presses whatever is at this spot of a page that hasn't been scrolled, and holds on for a while.
+// Presses whatever is at this spot of the window, and holds on for a while.
 pub fn press_at(tab: BrowserTab, spot: Point, pointer: Pointer, held_for: Duration = 0s) {
+  // An open dialog takes every press, even one outside its box.
+  surface = css(if tab.count(css("dialog")) > 0 { "dialog" } else { "html" })
+  box = tab.bounding_box(surface)
+  (x, y) = (spot.x - box.x, spot.y - box.y)
   match pointer {
     :mouse => {
-      tab.point_at(css("html"), spot.x, spot.y)
+      tab.point_at(surface, x, y)
       tab.pointer_down()
       wait(held_for)
       tab.pointer_up()
     }
     :finger => {
-      tab.finger_down(css("html"), spot.x, spot.y)
+      tab.finger_down(surface, x, y)
       wait(held_for)
       tab.finger_up()
     }

@@ -5,6 +5,7 @@ import ../rules/names { Name }
 import ../scene/bay { Bay }
 import ./cards { FlightCards }
 import ./narrator { Narrator }
+import ./restart
 
 table headline(strong_flights: Int) -> Str {
   0    => "None crossed the water. It was a hard season."
@@ -58,8 +59,8 @@ pub view Finale(flights: [Flight]) {
       </Narrator>
     } else {
       <Narrator says="{@story} {unmasking(flights, suspect)}">
-        <button on.click={game.try_again()}>"Try again"</button>
-        <button class="primary" on.click={game.start_new_brood()}>"New brood"</button>
+        <button on.click={restart.ask_to_try_again(event)}>"Try again"</button>
+        <button class="primary" on.click={restart.ask_for_new_brood(event)}>"New brood"</button>
       </Narrator>
     }
   } else {

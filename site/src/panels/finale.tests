@@ -52,10 +52,12 @@ test "a wrong guess is corrected, and a reload doesn't give another" {
 }
 
 test "trying again keeps the brood, and a new brood doesn't" {
-  button = each("Try again", "New brood")
+  (button, yes) = each(("Try again", "Back to day 1"), ("New brood", "Leave this brood"))
   tab = open_saved(Diary { ..last_morning, suspect: :pip, flown: 4 })
   tab.click(button)
+  tab.click(yes)
   expect tab.is_visible("Begin") and tab.count(css(".growth circle")) == 0
+  expect tab.is_visible("Day 1 of 28") and tab.is_visible("05:00")
   saved = tab.stored(:local, "season") else panic("nothing was saved")
   expect saved.contains(`"seed":2,`) == (button == "Try again")
 }

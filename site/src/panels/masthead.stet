@@ -1,11 +1,11 @@
 // The title, the date, the weather and the clock's controls.
 import icons { Icon }
-import widgets/dialog
 import ../game { Pace }
 import ../rules/calendar { season_days, season_ticks }
 import ../rules/weather { Weather }
 import ../sound
 import ./help { Help }
+import ./restart
 
 pub view Masthead() {
   <header>
@@ -64,19 +64,9 @@ view Controls() {
   </div>
 }
 
-action ask_to_start_over() {
-  skip if running
-
+fn ask_to_start_over(click: PointerEvent) {
   game.pause()
-  detail = "This season and its notebook will be lost."
-  if await dialog.confirm(
-    "Start with a new brood?",
-    detail: detail,
-    accept: "Leave this brood",
-    is_destructive: true,
-  ) {
-    game.start_new_brood()
-  }
+  restart.ask_for_new_brood(click)
 }
 
 view Tools() {
@@ -101,7 +91,7 @@ view Tools() {
       class="ghost icon"
       aria-label="Start over"
       data-tip="Start over"
-      on.click={ask_to_start_over()}
+      on.click={ask_to_start_over(event)}
     >
       <Icon name={icons.rotate_ccw}/>
     </button>

@@ -1,4 +1,4 @@
-import test_tabs { wait }
+import test_tabs { css, wait }
 import ../playing { middle_of, open_saved, press_at }
 import ../rules/diary { Diary }
 import ../scene/point { Point }
@@ -6,6 +6,34 @@ import ../scene/point { Point }
 with test_tabs
 
 const result = Diary { seed: 2, now: 28 * 64, suspect: :jago, flown: 4 }
+
+test "the question says what will be lost, and Cancel or Escape leaves everything as it was" {
+  tab = open_saved(result)
+  before = (tab.screen(), tab.stored(:local, "season"))
+  tab.click(each("Try again", "New brood"))
+  expect tab.has_text(css("dialog"), "This season and its notebook will be lost.")
+  if each(true, false) { tab.click("Cancel") } else { tab.press("escape") }
+  expect (tab.screen(), tab.stored(:local, "season")) == before
+}
+
+test "pressing Enter on and on never says yes" {
+  tab = open_saved(result)
+  tab.focus(each("Try again", "New brood"))
+  for _ in 0..5 {
+    tab.press("enter")
+    wait(600ms)
+  }
+
+  expect tab.is_focused("Cancel") and tab.count(css(".outcome")) == 1
+}
+
+test "a yes can still be given on a short screen" {
+  tab = open_saved(result)
+  tab.resize(568, 240)
+  tab.click("New brood")
+  tab.click("Leave this brood")
+  expect tab.is_visible("Day 1 of 28")
+}
 
 test "on any screen, clicking on and on in one spot never says yes to losing the season" {
   set_time_limit(120s)

@@ -1,0 +1,42 @@
+// Giving up the season for a fresh one, which always asks first.
+import widgets/dialog
+import ../game
+
+// A finger that taps on and on in one spot wanders by up to this many pixels.
+const drift = 16.0
+
+// The height that the question has to keep within, if it can't have the middle of the window.
+var room: F64? = none
+
+pub action ask_for_new_brood(click: PointerEvent) {
+  skip if running
+
+  if await confirm(click, "Start with a new brood?", accept: "Leave this brood") {
+    game.start_new_brood()
+  }
+}
+
+pub action ask_to_try_again(click: PointerEvent) {
+  skip if running
+
+  if await confirm(click, "Try this brood again?", accept: "Back to day 1") { game.try_again() }
+}
+
+// The yes must never appear under the click that asked. It's ordinarily below the middle of the
+// window, so if the click was too, the whole question goes above the click.
+fn confirm(click: PointerEvent, question: Str, accept: Str) -> Bool {
+  (_, height) = Window.size()
+  @room = if click.client_y + drift > F64(height) / 2.0 { click.client_y - drift } else { none }
+  await dialog.confirm(
+    question,
+    detail: "This season and its notebook will be lost.",
+    accept: accept,
+    is_destructive: true,
+  )
+}
+
+pub view Question() {
+  <div class.raised={@room is not none} style.--room="{@room else 0.0}px">
+    <dialog.ConfirmDialog/>
+  </div>
+}
