@@ -1,4 +1,4 @@
-import test_tabs { BrowserTab, css, wait }
+import test_tabs { BrowserTab, becomes_true, css, wait }
 import ../playing { Pointer, middle_of, open_on_phone, open_saved, press_at, routine, with_stone }
 import ../rules/diary { Diary }
 import ../rules/placing { Placing }
@@ -49,6 +49,25 @@ test "a wrong guess is corrected, and a reload doesn't give another" {
   tab = open_saved(Diary { ..last_morning, suspect: :pip, flown: 4 })
   tab.reload()
   expect narration(tab).ends_with("The biggest bluffer was Jago, and not Pip.")
+}
+
+test "a late tap on Pause doesn't name a suspect" {
+  set_time_limit(120s)
+  tab = open_on_phone(Diary { seed: 2, now: 1776 }, width: 390)
+  tab.set_frame_rate(20)
+  tab.tap("4×")
+  tab.tap("Resume")
+  pause = middle_of(tab, "Pause")
+  expect becomes_true(2s, () => tab.count(css(".bay")) == 1)
+  for delay in [50ms, 150ms, 200ms] {
+    wait(delay)
+    press_at(tab, pause, :finger)
+  }
+
+  if each(false, true) { tab.reload() } else { wait(200ms) }
+  expect narration(tab).ends_with("Who was the biggest bluffer?")
+  tab.tap("Jago")
+  expect tab.stored(:local, "season")?.contains(`"suspect":"jago"`) == true
 }
 
 test "trying again keeps the brood, and a new brood doesn't" {

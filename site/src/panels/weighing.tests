@@ -1,7 +1,8 @@
 import json
 import test_tabs { BrowserTab, becomes_true, css, wait }
 import ../playing {
-  at_nest, climb_down, open_game, open_on_phone, open_saved, put_back, with_stone,
+  at_nest, climb_down, middle_of, open_game, open_on_phone, open_saved, press_at, put_back,
+  with_stone,
 }
 import ../rules/diary { Diary, Entry }
 
@@ -140,6 +141,31 @@ test "both choices can be made on a phone, where the way out is always in view" 
   }
 
   expect saved_nest(tab) == ([:tegen, :jago, :morwen, :pip], 8)
+}
+
+test "a late tap on a patch doesn't end the visit, or choose a chick" {
+  set_time_limit(120s)
+  tab = open_on_phone(Diary { seed: 2, now: 640 }, width: 390)
+  tab.set_frame_rate(20)
+  tab.tap("Rope down")
+  dunes = middle_of(tab, "Dunes")
+  expect becomes_true(2s, () => tab.count(css(".weighing")) == 1)
+
+  pip = middle_of(tab, "Pip in front")
+  for (pause, spot) in [(50ms, dunes), (150ms, dunes), (100ms, pip), (100ms, dunes)] {
+    wait(pause)
+    press_at(tab, spot, :finger)
+  }
+
+  wait(1s)
+  expect tab.is_visible("At the nest, day 11") and pressed(tab).is_empty()
+  expect tab.texts(css(".grams"))[2] == "143 g"
+
+  tab.tap("Tegen in front")
+  tab.tap("Put them back as chosen")
+  tab.tap("Weights")
+  expect tab.texts(css(".records td:first-child")) == ["11"]
+  expect tab.texts(css(".records mark")) == ["Tegen in front"]
 }
 
 // Back at the nest late in a neglected season, with the longest name behind the stone.
