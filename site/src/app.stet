@@ -2,6 +2,7 @@
 import widgets/dialog
 import widgets/toasts
 import widgets/tooltips
+import ./clicks
 import ./game
 import ./keys
 import ./panels/cards { Cards }
@@ -24,7 +25,11 @@ claim never uses Storage.set except [game.save]
 claim before game.start(_) { dialog.confirm returned true }
 
 view Page() {
-  <main class.paused={not game.is_playing} on.keydown={keys.press(event)}>
+  <main
+    class.paused={not game.is_playing}
+    on.keydown={keys.press(event)}
+    on.pointerdown={clicks.note_press(event)}
+  >
     <Masthead/>
     <div class="desk">
       <div class="outdoors">

@@ -1,4 +1,5 @@
 // The season that's being played, the clock that drives it, and the diary in which it's saved.
+import browser
 import storage
 import ./rules/calendar { ticks_per_hour }
 import ./rules/diary { Diary, Entry }
@@ -16,7 +17,7 @@ pub table Pace | times: Int {
 
 var first_seed = new_seed()
 
-live saved = storage.slot("season", Diary { seed: @first_seed }, on.outside_change: load())
+live saved = storage.slot("season", Diary { seed: @first_seed }, on.outside_change: catch_up())
 
 pub var season = @saved.value.replay()
 pub var is_playing = false
@@ -24,6 +25,10 @@ pub var pace = Pace.steady
 
 // How far the clock is toward the next tick, from 0 to 1. Only the animation uses it.
 pub var between_ticks = 0.0
+
+// When a running clock last brought the nest or the last morning, in the milliseconds that events
+// are stamped with. A season that opens there wasn't interrupted.
+pub var interrupted_at: F64? = none
 
 pub live visits = @season.notebook.visits
 pub live can_wind_back = winding.target(@season) is not none
@@ -87,7 +92,17 @@ fn save(diary: Diary) {
   @saved.change(newest => if newest == known { newest = copy diary })
 }
 
-// This also runs when the season is played in another tab, so that only one of them keeps time.
+// This runs when the season is played in another tab, so that only one of them keeps time.
+fn catch_up() {
+  has_moved_on = @saved.value.seed == @season.seed and @saved.value.now > @season.now
+  load()
+  if has_moved_on { note_interruption() }
+}
+
+fn note_interruption() {
+  if not @season.is_running() { @interrupted_at = window.performance.now() }
+}
+
 fn load() {
   @between_ticks = 0.0
   @is_playing = false
@@ -113,6 +128,7 @@ fn advance(ticks: F64) {
   while @between_ticks >= 1.0 {
     @between_ticks -= 1.0
     @season.tick()
+    note_interruption()
     if @season.now % ticks_per_hour == 0 or not @season.is_running() { save_time() }
   }
 }

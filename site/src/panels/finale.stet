@@ -1,4 +1,5 @@
 // The last morning. The player names the bluffer, and then sends the youngsters off one by one.
+import ../clicks
 import ../game
 import ../rules/flight { Flight }
 import ../rules/names { Name }
@@ -66,7 +67,12 @@ pub view Finale(flights: [Flight]) {
   } else {
     <Narrator says="It's time to fly. But first, look at your charts. Who was the biggest bluffer?">
       for name in Name.all {
-        <button on.click={game.accuse(name)}>{name.label}</button>
+        <button
+          on.mousedown={clicks.keep_focus(event)}
+          on.click={if clicks.is_meant(event) { game.accuse(name) }}
+        >
+          {name.label}
+        </button>
       }
     </Narrator>
   }

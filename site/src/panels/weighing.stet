@@ -1,5 +1,6 @@
 // At the nest: the weights, and the choice of whom to put back at the front and behind the stone.
 import widgets/dialog
+import ../clicks
 import ../game
 import ../rules/brood { stone_feedings, wedged_feedings }
 import ../rules/calendar
@@ -20,6 +21,7 @@ pub view Weighing(visit: Visit) {
     class="weighing"
     aria-label="At the nest"
     on.close={game.play(:put_back(Placing {}))}
+    on.mousedown={clicks.keep_focus(event)}
   >
     <h2 tabindex="-1" autofocus>"At the nest, day {calendar.day_of(visit.at)}"</h2>
     <p>
@@ -46,7 +48,10 @@ pub view Weighing(visit: Visit) {
       <p>{chick.stone_report()}</p>
     }
     <div class="leave">
-      <button class.primary={@chosen != Placing {}} on.click={game.play(:put_back(@chosen))}>
+      <button
+        class.primary={@chosen != Placing {}}
+        on.click={if clicks.is_meant(event) { game.play(:put_back(@chosen)) }}
+      >
         if @chosen == (Placing {}) {
           "Put them back as they were"
         } else {
@@ -68,7 +73,7 @@ view OnTheScales(name: Name, found: Reading, edit chosen: Placing) {
       <button
         class="small {spot.name}"
         aria-pressed={@chosen.chick_for(spot) == name}
-        on.click={@chosen.toggle(name, spot)}
+        on.click={if clicks.is_meant(event) { @chosen.toggle(name, spot) }}
       >
         "{name.label} {spot.label}"
       </button>
