@@ -1,5 +1,5 @@
 import json
-import test_tabs { becomes_true, css, wait }
+import test_tabs { BrowserTab, becomes_true, css, wait }
 import ./playing { climb_down, open_game, open_saved, put_back, routine }
 import ./rules/diary { Diary }
 
@@ -42,6 +42,46 @@ test "two tabs share one season, and only the last to be used runs its clock" {
   wait(1s)
   expect first.is_visible("10:00") and first.attribute("Dunes", "aria-pressed") == "true"
   expect first.screen() == second.screen()
+}
+
+fn time_in(tab: BrowserTab) -> Text { tab.texts(css(".time"))[0] }
+
+// Two windows show 12:00 on day 1. Resume is pressed in the first, and 1.3 s later in the second.
+fn resume_in_both() -> (BrowserTab, BrowserTab) {
+  first = open_saved(Diary { seed: 2, now: 28 })
+  second = open_game()
+  first.click("Resume")
+  wait(1.3s)
+  expect time_in(second) == "13:00"
+  second.click("Resume")
+  (first, second)
+}
+
+test "Resume in a second window pauses the first, and plays on" {
+  (first, second) = resume_in_both()
+  wait(5.3s)
+  expect second.is_visible("Pause") and time_in(second) == "18:00" and first.is_visible("Resume")
+  second.click("Pause")
+  expect time_in(first) == time_in(second)
+}
+
+test "Resume and at once Pause in a second window stops the season" {
+  (first, second) = resume_in_both()
+  second.click("Pause")
+  for delay in [0s, 5s] {
+    wait(delay)
+    for tab in [first, second] { expect tab.is_visible("Resume") and time_in(tab) == "13:00" }
+  }
+}
+
+test "Begin in a second window pauses the first" {
+  first = if each(true, false) { open_saved(Diary { seed: 2 }) } else { open_game() }
+  second = open_game()
+  first.click("Begin")
+  wait(500ms)
+  second.click("Begin")
+  wait(3.3s)
+  expect second.is_visible("Pause") and time_in(second) == "08:00" and first.is_visible("Resume")
 }
 
 test "a tab that slept while another played on doesn't put the season back" {
