@@ -84,6 +84,59 @@ test "Begin in a second window pauses the first" {
   expect second.is_visible("Pause") and time_in(second) == "08:00" and first.is_visible("Resume")
 }
 
+type Seat = left | middle | right
+type Use = play_or_pause | open_patch | wind_back | read_help
+type Turn { seat: Seat, use: Use, quarter_seconds: Int where 0 <= it <= 6 }
+
+test "of several windows, only the last to be used keeps time, and from the time that it shows" (
+  turns: [Turn; 6],
+) {
+  set_time_limit(120s)
+  tabs = [open_saved(Diary { seed: 2, now: 28 }), open_game(), open_game()]
+  var keeper: Seat? = none
+  for turn in turns {
+    tab = tabs[Int(turn.seat)]
+    shown = time_in(tab)
+    match turn.use {
+      :play_or_pause => {
+        tab.press("p")
+        keeper = if keeper == turn.seat { none } else { turn.seat }
+        expect tabs.all(any_tab => time_in(any_tab) == shown)
+      }
+      :open_patch => {
+        tab.click(tab.texts(css(".gates [aria-pressed=false] strong"))[0])
+        if keeper != turn.seat { keeper = none }
+      }
+      :wind_back => {
+        if tab.is_enabled("Wind back") { keeper = none }
+        tab.press("b")
+      }
+      :read_help => {
+        tab.click("How to play")
+        tab.press("escape")
+        keeper = none
+      }
+    }
+
+    wait(250ms * turn.quarter_seconds)
+    expect tabs.map(any_tab => any_tab.is_visible("Pause")) == Seat.all.map(seat => seat == keeper)
+  }
+}
+
+test "Resume plays on even if it crosses with the other window's hourly save" {
+  tab = open_saved(Diary { seed: 2, now: 32 })
+  last_save = json.encode(Diary { seed: 2, now: 36 })
+  is_save_first = each(true, false)
+  if is_save_first { tab.store(:local, "season", last_save, is_heard: false) }
+  tab.click("Resume")
+  if not is_save_first {
+    tab.store(:local, "season", last_save, is_heard: each(true, false))
+  }
+
+  wait(3.3s)
+  expect tab.is_visible("Pause") and time_in(tab) >= "16:00"
+}
+
 test "a tab that slept while another played on doesn't put the season back" {
   tab = open_saved(routine(until: 64))
   tab.store(:local, "season", json.encode(routine(until: 20 * 64)), is_heard: false)
