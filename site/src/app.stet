@@ -18,8 +18,9 @@ import ./rules/flight
 import ./scene/landscape { Landscape }
 import ./scene/nest { Nest }
 
-// Every save goes by the one function that looks for a newer season first.
-claim never uses Storage.set except [game.save]
+// Every save goes by the one function that looks for a newer season first. All that's stored
+// besides is which window was used last.
+claim never uses Storage.set except [game.save, game.take_over]
 
 // No button replaces the season with a fresh one until the player has said yes to a question.
 claim before game.start(_) { dialog.confirm returned true }

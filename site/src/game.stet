@@ -19,6 +19,12 @@ var first_seed = new_seed()
 
 live saved = storage.slot("season", Diary { seed: @first_seed }, on.outside_change: catch_up())
 
+// Each use of a window takes the next turn, which stops the others' clocks even if it leaves the
+// diary unchanged.
+const turn_key = "turn"
+var own_turn = 0
+live other_windows = storage.watch(turn_key, on.outside_change: give_way())
+
 pub var season = @saved.value.replay()
 pub var is_playing = false
 pub var pace = Pace.steady
@@ -41,17 +47,18 @@ pub fn set_pace(chosen: Pace) { @pace = chosen }
 
 pub fn toggle_pause() {
   @is_playing = not @is_playing
-  save_time()
+  save_choice(Diary { ..@saved.value, now: @season.now })
 }
 
+// Stops the clock, whichever window is running it.
 pub fn pause() {
-  if @is_playing { toggle_pause() }
+  if @is_playing { toggle_pause() } else { take_over() }
 }
 
 pub fn play(move: Move) {
   @season.play(move)
   entries = @saved.value.entries + [Entry { at: @season.now, move }]
-  save(Diary { ..@saved.value, now: @season.now, entries })
+  save_choice(Diary { ..@saved.value, now: @season.now, entries })
 }
 
 // The climb takes time, so this also starts the clock.
@@ -63,11 +70,11 @@ pub fn rope_down() {
 
 pub fn wind_back() {
   earlier = winding.target(@season) else return
-  save(@saved.value.wound_back(earlier))
+  save_choice(@saved.value.wound_back(earlier))
   load()
 }
 
-pub fn accuse(name: Name) { save(Diary { ..@saved.value, suspect: name }) }
+pub fn accuse(name: Name) { save_choice(Diary { ..@saved.value, suspect: name }) }
 
 pub fn note_landing(name: Name) {
   // Another tab may have gone further, or started over, while this one was in the air.
@@ -79,11 +86,34 @@ pub fn start_new_brood() { start(new_seed()) }
 pub fn try_again() { start(@season.seed) }
 
 fn start(seed: Int) {
-  save(Diary { seed })
+  save_choice(Diary { seed })
   load()
 }
 
-fn save_time() { save(Diary { ..@saved.value, now: @season.now }) }
+fn latest_turn() -> Int { Storage.get(:local, turn_key)?.to_int() else 0 }
+
+fn take_over() {
+  _ = Storage.set(:local, turn_key, "{latest_turn() + 1}")
+
+  // If storage is full, the turn stays as it was, and this window still plays on.
+  @own_turn = latest_turn()
+}
+
+fn give_way() {
+  if @is_playing and latest_turn() != @own_turn { load() }
+}
+
+// Saves what the player has just done in this window.
+fn save_choice(diary: Diary) {
+  take_over()
+  save(diary)
+}
+
+// This window may not have heard yet that another has taken over.
+fn save_time() {
+  give_way()
+  if @is_playing { save(Diary { ..@saved.value, now: @season.now }) }
+}
 
 // A tab that was asleep may not have heard another's saves. It then takes up the newer season, and
 // drops its own change.
@@ -92,11 +122,16 @@ fn save(diary: Diary) {
   @saved.change(newest => if newest == known { newest = copy diary })
 }
 
-// This runs when the season is played in another tab, so that only one of them keeps time.
+// Takes up the season that another window has saved.
 fn catch_up() {
-  has_moved_on = @saved.value.seed == @season.seed and @saved.value.now > @season.now
+  is_same_brood = @saved.value.seed == @season.seed
+  ticks_ahead = @saved.value.now - @season.now
+
+  // That window's last hourly save can cross with this one's taking over, and mustn't undo it.
+  plays_on = @is_playing and is_same_brood and ticks_ahead.abs() <= ticks_per_hour
   load()
-  if has_moved_on { note_interruption() }
+  @is_playing = plays_on
+  if is_same_brood and ticks_ahead > 0 { note_interruption() }
 }
 
 fn note_interruption() {

@@ -1,4 +1,5 @@
 import json
+import random
 import test_tabs { BrowserTab, becomes_true, css, wait }
 import ./playing { climb_down, open_game, open_saved, put_back, routine }
 import ./rules/diary { Diary }
@@ -59,7 +60,7 @@ fn resume_in_both() -> (BrowserTab, BrowserTab) {
 
 test "Resume in a second window pauses the first, and plays on" {
   (first, second) = resume_in_both()
-  wait(5.3s)
+  wait(5.1s)
   expect second.is_visible("Pause") and time_in(second) == "18:00" and first.is_visible("Resume")
   second.click("Pause")
   expect time_in(first) == time_in(second)
@@ -80,32 +81,33 @@ test "Begin in a second window pauses the first" {
   first.click("Begin")
   wait(500ms)
   second.click("Begin")
-  wait(3.3s)
+  wait(3.1s)
   expect second.is_visible("Pause") and time_in(second) == "08:00" and first.is_visible("Resume")
 }
 
-type Seat = left | middle | right
 type Use = play_or_pause | open_patch | wind_back | read_help
-type Turn { seat: Seat, use: Use, quarter_seconds: Int where 0 <= it <= 6 }
 
-test "of several windows, only the last to be used keeps time, and from the time that it shows" (
-  turns: [Turn; 6],
-) {
+// Most of the turns should find a clock running.
+const draws: List<Use> = Use.all + [Use.play_or_pause, Use.play_or_pause, Use.play_or_pause]
+
+test "of several windows, only the last to be used keeps time, and from the time that it shows" {
   set_time_limit(120s)
+  var luck = random.new(each(0..4))
   tabs = [open_saved(Diary { seed: 2, now: 28 }), open_game(), open_game()]
-  var keeper: Seat? = none
-  for turn in turns {
-    tab = tabs[Int(turn.seat)]
-    shown = time_in(tab)
-    match turn.use {
+  var keeper: Int? = none
+  for _ in 0..40 {
+    seat = luck.below(tabs.size)
+    tab = tabs[seat]
+    match draws[luck.below(draws.size)] {
       :play_or_pause => {
+        shown = time_in(tab)
         tab.press("p")
-        keeper = if keeper == turn.seat { none } else { turn.seat }
+        keeper = if keeper == seat { none } else { seat }
         expect tabs.all(any_tab => time_in(any_tab) == shown)
       }
       :open_patch => {
         tab.click(tab.texts(css(".gates [aria-pressed=false] strong"))[0])
-        if keeper != turn.seat { keeper = none }
+        if keeper != seat { keeper = none }
       }
       :wind_back => {
         if tab.is_enabled("Wind back") { keeper = none }
@@ -118,8 +120,8 @@ test "of several windows, only the last to be used keeps time, and from the time
       }
     }
 
-    wait(250ms * turn.quarter_seconds)
-    expect tabs.map(any_tab => any_tab.is_visible("Pause")) == Seat.all.map(seat => seat == keeper)
+    wait(250ms * luck.below(7))
+    for index, any_tab in tabs { expect any_tab.is_visible("Pause") == (keeper == index) }
   }
 }
 
@@ -135,6 +137,14 @@ test "Resume plays on even if it crosses with the other window's hourly save" {
 
   wait(3.3s)
   expect tab.is_visible("Pause") and time_in(tab) >= "16:00"
+}
+
+test "a running window that didn't hear another take over stops before its next save" {
+  tab = open_saved(Diary { seed: 2, now: 32 })
+  tab.click("Resume")
+  tab.store(:local, "turn", "2", is_heard: false)
+  wait(3s)
+  expect tab.is_visible("Resume") and time_in(tab) == "13:00"
 }
 
 test "a tab that slept while another played on doesn't put the season back" {
