@@ -1,4 +1,4 @@
-import test_tabs { becomes_true, css, wait }
+import test_tabs { BrowserTab, becomes_true, css, role, wait }
 import ../playing { climb_down, open_game, open_saved, routine }
 import ../rules/diary { Diary, Entry }
 
@@ -92,6 +92,35 @@ test "the table has every figure that pointing at a dot gives" with test_tabs {
   }
 
   expect cells == tips
+}
+
+// It's 14:00 on day 27, after eight visits.
+const crowded = routine(until: 26 * 64 + 36)
+
+fn center_of(tab: BrowserTab, dot: Str) -> Point {
+  [x, y] = ["cx", "cy"].filter_map(name => tab.attribute(dot, name)?.to_float())
+    else panic("it has no center")
+  Point(x, y)
+}
+
+// Points at a spot in a chart's own units, once any earlier tip is out of the way.
+fn tip_at(tab: BrowserTab, chart: Str, spot: Point) -> Text? {
+  tab.hover(css("h1"))
+  wait(500ms)
+  tab.point_at(css(".{chart} svg"), spot.x, spot.y)
+  wait(500ms)
+  tab.texts(role(:tooltip)).first()
+}
+
+test "pointing at the middle of a dot in a crowd gives its own figures" with test_tabs {
+  tab = open_saved(crowded)
+  for (visit, tip) in [
+    (2, "Morwen, day 6: 189 g, 99% of usual, noise 48"),
+    (5, "Morwen, day 15: 252 g, 92% of usual, noise 53"),
+  ] {
+    center = center_of(tab, css(".honesty .morwen circle:nth-of-type({visit})"))
+    expect tip_at(tab, "honesty", center) == tip
+  }
 }
 
 test "the bluffing zone begins twenty above honest begging" {
