@@ -123,6 +123,51 @@ test "pointing at the middle of a dot in a crowd gives its own figures" with tes
   }
 }
 
+type Disc { center: Point, radius: F64, tip: Text? }
+
+// How far outside the dot a spot is, which is negative inside it.
+fn Disc.gap(self, spot: Point) -> F64 {
+  offset = spot - @center
+  (offset.x * offset.x + offset.y * offset.y).sqrt() - @radius
+}
+
+// A chart's dots as they're drawn, from the bottom to the top.
+fn discs_of(tab: BrowserTab, chart: Str) -> List<Disc> {
+  var discs = List<Disc>()
+  for name in Name.all {
+    for visit in 1..=8 {
+      dot = css(".{chart} .{name.name} circle:nth-of-type({visit})")
+      radius = if chart == "honesty" and visit == 8 { 7.75 } else { 3.2 }
+      discs.push(Disc { center: center_of(tab, dot), radius, tip: tab.attribute(dot, "data-tip") })
+    }
+  }
+
+  discs
+}
+
+test "any spot on a dot gives the top dot's tip, and a near miss a nearby one's" with test_tabs {
+  set_time_limit(120s)
+  chart = each("growth", "honesty")
+  tab = open_saved(crowded)
+  discs = discs_of(tab, chart)
+
+  // Each dot is tried at its middle, just inside its edge or just outside, in a new direction.
+  aim = each(0..3)
+  for index, disc in discs {
+    reach = [0.0, disc.radius - 1.0, disc.radius + 1.5][aim]
+    spot = disc.center + Point(F64(index).cos(), F64(index).sin()) * reach
+
+    // A pixel that's on an edge can count as either side.
+    if discs.any(other => other.gap(spot).abs() < 0.5) { continue }
+    tip = tip_at(tab, chart, spot)
+    if discs.last_where(other => other.gap(spot) < 0.0) is some(top) {
+      expect tip == top.tip
+    } else {
+      expect discs.any(other => other.gap(spot) < 3.5 and other.tip == tip)
+    }
+  }
+}
+
 test "the bluffing zone begins twenty above honest begging" {
   // Honest begging is 40 at the usual weight, and 38 at 101%.
   expect zone(honesty_plot([]), 100, 101, leeway, 100.0)
