@@ -53,6 +53,11 @@ pub view Growth(visits: [Visit]) {
       <polyline class="crossing" points={outline(@crossing)}/>
       <text class="crossing" x={@label_at.x} y={@label_at.y}>{crossing_label}</text>
       for name in Name.all {
+        for found in reading.history(visits, name) {
+          <Rim name={name} found={found} at={growth_point(@scale, found)}/>
+        }
+      }
+      for name in Name.all {
         history = reading.history(visits, name)
         <g class={name.name} style.color={name.color}>
           <polyline points={outline(history.map(found => growth_point(@scale, found)))}/>
@@ -75,6 +80,10 @@ fn honesty_plot(visits: [Visit]) -> Plot {
     x: Axis { low: min(thinnest / 10 * 10, 60), high: 110, step: 10 },
     y: Axis { low: 0, high: 100, step: 50 },
   }
+}
+
+fn honesty_point(scale: Plot, found: Reading) -> Point {
+  scale.at(F64(found.condition), F64(found.noise))
 }
 
 // The area between the noise `edge` and the line that's `excess` above honest begging.
@@ -113,9 +122,16 @@ pub view Honesty(visits: [Visit]) {
       <text class="note spent" x="40" y="160">{Verdict.spent.label}</text>
       <ThrivingNote room={324.0 - @scale.at(F64(thin), 0.0).x}/>
       for name in Name.all {
+        <g>
+          for found in reading.history(visits, name) {
+            <Rim name={name} found={found} at={honesty_point(@scale, found)}/>
+          }
+        </g>
+      }
+      for name in Name.all {
         <g class={name.name} style.color={name.color}>
           for found in reading.history(visits, name) {
-            <Dot name={name} found={found} at={@scale.at(F64(found.condition), F64(found.noise))}/>
+            <Dot name={name} found={found} at={honesty_point(@scale, found)}/>
           }
         </g>
       }
@@ -137,11 +153,22 @@ view ThrivingNote(room: F64) {
   </text>
 }
 
+fn tip(name: Name, found: Reading) -> Text {
+  "{name.label}, day {calendar.day_of(found.at)}: {found.grams} g, {found.condition}% of usual, noise {found.noise}"
+}
+
 view Dot(name: Name, found: Reading, at: Point) {
-  <circle
+  <circle cx={at.x.round_to(1)} cy={at.y.round_to(1)} r="3.2" data-tip={tip(name, found)}/>
+}
+
+// The clear space round a dot, which catches a near miss. A chart draws them all before any dot, so
+// that none can answer for a neighbor.
+view Rim(name: Name, found: Reading, at: Point) {
+  <ellipse
     cx={at.x.round_to(1)}
     cy={at.y.round_to(1)}
-    r="3.2"
-    data-tip="{name.label}, day {calendar.day_of(found.at)}: {found.grams} g, {found.condition}% of usual, noise {found.noise}"
+    rx="3.2"
+    ry="3.2"
+    data-tip={tip(name, found)}
   />
 }

@@ -94,7 +94,7 @@ test "the table has every figure that pointing at a dot gives" with test_tabs {
   expect cells == tips
 }
 
-// It's 14:00 on day 27, after eight visits.
+// It's 14:00 on day 27, after nine visits.
 const crowded = routine(until: 26 * 64 + 36)
 
 fn center_of(tab: BrowserTab, dot: Str) -> Point {
@@ -135,9 +135,9 @@ fn Disc.gap(self, spot: Point) -> F64 {
 fn discs_of(tab: BrowserTab, chart: Str) -> List<Disc> {
   var discs = List<Disc>()
   for name in Name.all {
-    for visit in 1..=8 {
+    for visit in 1..=9 {
       dot = css(".{chart} .{name.name} circle:nth-of-type({visit})")
-      radius = if chart == "honesty" and visit == 8 { 7.75 } else { 3.2 }
+      radius = if chart == "honesty" and visit == 9 { 7.75 } else { 3.2 }
       discs.push(Disc { center: center_of(tab, dot), radius, tip: tab.attribute(dot, "data-tip") })
     }
   }
