@@ -103,10 +103,8 @@ fn center_of(tab: BrowserTab, dot: Str) -> Point {
   Point(x, y)
 }
 
-// Points at a spot in a chart's own units, once any earlier tip is out of the way.
+// Points at a spot in a chart's own units, straight from the last one, whose tip may be in the way.
 fn tip_at(tab: BrowserTab, chart: Str, spot: Point) -> Text? {
-  tab.hover(css("h1"))
-  wait(500ms)
   tab.point_at(css(".{chart} svg"), spot.x, spot.y)
   wait(500ms)
   tab.texts(role(:tooltip)).first()
