@@ -16,3 +16,6 @@ main { display: grid; gap: 0.75rem; margin: 0 auto; padding: 0.75rem min(1.25rem
   main { max-width: max(68rem, (100dvh - 14.5rem) * 1.61 + 27rem); }
   .desk { grid-template-columns: minmax(0, 1fr) max(23.5rem, 28%); }
 }
+
+/* A dot's tip lies over its neighbors, and mustn't keep the pointer from them. */
+main:has(:global(figure:hover)) :global(.tip) { pointer-events: none; }

@@ -49,7 +49,7 @@ view Page() {
     }
     <restart.Question/>
     <toasts.ToastList/>
-    <tooltips.Tooltips/>
+    <tooltips.Tooltips popup_class="tip"/>
   </main>
 }
 
