@@ -5,8 +5,7 @@ import ../game
 // A finger that taps on and on in one spot wanders by up to this many pixels.
 const drift = 16.0
 
-// The height that the question has to keep within, if it can't have the middle of the window.
-var room: F64? = none
+var has_buttons_on_top = false
 
 pub action ask_for_new_brood(click: PointerEvent) {
   skip if running
@@ -23,10 +22,10 @@ pub action ask_to_try_again(click: PointerEvent) {
 }
 
 // The yes must never appear under the click that asked. It's ordinarily below the middle of the
-// window, so if the click was too, the whole question goes above the click.
+// window, so if the click was too, the buttons go to the top.
 fn confirm(click: PointerEvent, question: Str, accept: Str) -> Bool {
   (_, height) = Window.size()
-  @room = if click.client_y + drift > F64(height) / 2.0 { click.client_y - drift } else { none }
+  @has_buttons_on_top = click.client_y + drift > F64(height) / 2.0
   await dialog.confirm(
     question,
     detail: "This season and its notebook will be lost.",
@@ -36,7 +35,7 @@ fn confirm(click: PointerEvent, question: Str, accept: Str) -> Bool {
 }
 
 pub view Question() {
-  <div class.raised={@room is not none} style.--room="{@room else 0.0}px">
+  <div class.raised={@has_buttons_on_top}>
     <dialog.ConfirmDialog/>
   </div>
 }

@@ -27,10 +27,16 @@ test "pressing Enter on and on never says yes" {
   expect tab.is_focused("Cancel") and tab.count(css(".outcome")) == 1
 }
 
-test "a yes can still be given on a short screen" {
+test "on a short screen, what will be lost is in view, and a yes can be given" {
   tab = open_saved(result)
   tab.resize(568, 240)
   tab.click("New brood")
+  wait(1s)
+  question = tab.bounding_box(css("dialog"))
+  detail = tab.bounding_box(css("dialog p"))
+  expect 0.0 <= question.y <= detail.y
+  expect detail.y + detail.height <= question.y + question.height <= 240.0
+
   tab.click("Leave this brood")
   expect tab.is_visible("Day 1 of 28")
 }
