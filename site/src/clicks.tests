@@ -1,5 +1,5 @@
 import test_tabs { BrowserTab, becomes_true, css, wait }
-import ./playing { Pointer, at_nest, middle_of, open_game, open_saved, press_at }
+import ./playing { Pointer, at_nest, middle_of, open_game, open_saved, press_at, shown_and_saved }
 import ./rules/diary { Diary }
 
 with test_tabs
@@ -24,27 +24,25 @@ fn bring(surprise: Surprise, running: BrowserTab, tab: BrowserTab) {
   expect becomes_true(1s, () => tab.count(css(buttons(surprise))) > 0)
 }
 
-fn state(tab: BrowserTab) -> (Text, Text?) { (tab.screen(), tab.stored(:local, "season")) }
-
 test "no button that the clock brings takes a click for half a second, and then they do" {
   set_time_limit(120s)
   surprise = each<Surprise>(:nest, :question)
   tab = open_saved(just_before(surprise))
   bring(surprise, if each(true, false) { tab } else { open_game() }, tab)
-  before = state(tab)
+  before = shown_and_saved(tab)
   labels = tab.texts(css(buttons(surprise)))
   for delay in [0ms, 400ms] {
     wait(delay)
     for label in labels {
       tab.click(label)
-      expect state(tab) == before and not tab.is_focused(label)
+      expect shown_and_saved(tab) == before and not tab.is_focused(label)
     }
   }
 
   wait(110ms)
-  expect state(tab) == before
+  expect shown_and_saved(tab) == before
   tab.click(labels[0])
-  expect state(tab) != before
+  expect shown_and_saved(tab) != before
 }
 
 test "a press that begins too soon does nothing, however late it's let go" {
@@ -52,15 +50,15 @@ test "a press that begins too soon does nothing, however late it's let go" {
   surprise = each<Surprise>(:nest, :question)
   tab = open_saved(just_before(surprise))
   bring(surprise, tab, tab)
-  before = state(tab)
+  before = shown_and_saved(tab)
   spot = middle_of(tab, tab.texts(css(buttons(surprise)))[0])
   pointer = each<Pointer>(:mouse, :finger)
   wait(400ms)
   press_at(tab, spot, pointer, held_for: 200ms)
-  expect state(tab) == before
+  expect shown_and_saved(tab) == before
 
   press_at(tab, spot, pointer)
-  expect state(tab) != before
+  expect shown_and_saved(tab) != before
 }
 
 test "keys work at once, and so does a click after a reload" {

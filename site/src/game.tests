@@ -1,7 +1,7 @@
 import json
 import random
 import test_tabs { BrowserTab, becomes_true, css, wait }
-import ./playing { climb_down, open_game, open_saved, put_back, routine }
+import ./playing { climb_down, last_morning, open_game, open_saved, put_back, routine, time_in }
 import ./rules/diary { Diary }
 
 with test_tabs
@@ -44,8 +44,6 @@ test "two tabs share one season, and only the last to be used runs its clock" {
   expect first.is_visible("10:00") and first.attribute("Dunes", "aria-pressed") == "true"
   expect first.screen() == second.screen()
 }
-
-fn time_in(tab: BrowserTab) -> Text { tab.texts(css(".time"))[0] }
 
 // Two windows show 12:00 on day 1. Resume is pressed in the first, and 1.3 s later in the second.
 fn resume_in_both() -> (BrowserTab, BrowserTab) {
@@ -156,7 +154,6 @@ test "a tab that slept while another played on doesn't put the season back" {
 }
 
 const second_day = routine(until: 64)
-const last_morning = routine(until: 28 * 64)
 
 test "whatever is done in a tab that missed a save, it keeps that save and shows it" {
   set_time_limit(120s)

@@ -27,10 +27,15 @@ pub fn put_back(tab: BrowserTab, choices: [Str]) {
 // Seed 2, left alone until the player reaches the nest on day 11.
 pub const at_nest = Diary { seed: 2, now: 646, entries: [Entry { at: 640, move: :rope_down }] }
 
-// The same season, in which Tegen was then put in front and Jago behind the stone.
+// Seed 2, with one visit, for which the player ropes down at `at`.
+pub fn one_visit(placing: Placing, at: Int, until: Int) -> Diary {
+  entries = [Entry { at, move: :rope_down }, Entry { at: at + 6, move: :put_back(placing) }]
+  Diary { seed: 2, now: until, entries }
+}
+
+// The visit of `at_nest`, at which Tegen was then put in front and Jago behind the stone.
 pub fn with_stone(until: Int) -> Diary {
-  leaving = Entry { at: 646, move: :put_back(Placing { front: :tegen, stone: :jago }) }
-  Diary { ..at_nest, now: until, entries: at_nest.entries + [leaving] }
+  one_visit(Placing { front: :tegen, stone: :jago }, at: 640, until: until)
 }
 
 // A season in which the player opens the next patch each day, and lifts Pip every third day.
@@ -48,6 +53,8 @@ pub fn routine(until: Int) -> Diary {
   Diary { seed: 2, now: until, entries: entries.filter(entry => entry.at <= until) }
 }
 
+pub const last_morning = routine(until: 28 * 64)
+
 pub fn open_saved(diary: Diary) -> BrowserTab {
   tab = open_game()
   tab.store(:local, "season", json.encode(diary))
@@ -63,6 +70,17 @@ pub fn open_on_phone(diary: Diary, width: Int) -> BrowserTab {
   tab.store(:local, "season", json.encode(diary))
   tab
 }
+
+pub fn saved_diary(tab: BrowserTab) -> Diary {
+  json.decode<Diary>(tab.stored(:local, "season") else panic("nothing was saved"))
+}
+
+// All that the tab shows and has saved, for a test that something changes nothing.
+pub fn shown_and_saved(tab: BrowserTab) -> (Text, Text?) {
+  (tab.screen(), tab.stored(:local, "season"))
+}
+
+pub fn time_in(tab: BrowserTab) -> Text { tab.texts(css(".time"))[0] }
 
 // Where a control is now, for a click that may come after it has gone.
 pub fn middle_of(tab: BrowserTab, target: Str) -> Point {

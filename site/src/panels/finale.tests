@@ -1,12 +1,13 @@
 import test_tabs { BrowserTab, becomes_true, css, wait }
-import ../playing { Pointer, middle_of, open_on_phone, open_saved, press_at, routine, with_stone }
+import ../playing {
+  Pointer, last_morning, middle_of, open_on_phone, open_saved, press_at, routine, saved_diary,
+  with_stone,
+}
 import ../rules/diary { Diary }
 import ../rules/placing { Placing }
 import ../rules/season { true_brood }
 
 with test_tabs
-
-const last_morning = routine(until: 28 * 64)
 
 fn narration(tab: BrowserTab) -> Text { tab.texts(css(".narrator p"))[0] }
 
@@ -67,7 +68,7 @@ test "a late tap on Pause doesn't name a suspect" {
   if each(false, true) { tab.reload() } else { wait(200ms) }
   expect narration(tab).ends_with("Who was the biggest bluffer?")
   tab.tap("Jago")
-  expect tab.stored(:local, "season")?.contains(`"suspect":"jago"`) == true
+  expect saved_diary(tab).suspect == :jago
 }
 
 test "trying again keeps the brood, and a new brood doesn't" {
@@ -77,8 +78,7 @@ test "trying again keeps the brood, and a new brood doesn't" {
   tab.click(yes)
   expect tab.is_visible("Begin") and tab.count(css(".growth circle")) == 0
   expect tab.is_visible("Day 1 of 28") and tab.is_visible("05:00")
-  saved = tab.stored(:local, "season") else panic("nothing was saved")
-  expect saved.contains(`"seed":2,`) == (button == "Try again")
+  expect (saved_diary(tab).seed == 2) == (button == "Try again")
 }
 
 fn shows_result(tab: BrowserTab) -> Bool {

@@ -1,6 +1,8 @@
-import json
 import test_tabs { BrowserTab, becomes_true, css, wait }
-import ../playing { at_nest, open_game, open_on_phone, open_saved, put_back, with_stone }
+import ../playing {
+  at_nest, open_game, open_on_phone, open_saved, put_back, saved_diary, shown_and_saved, time_in,
+  with_stone,
+}
 import ../rules/diary { Diary, Entry }
 import ../rules/sighting
 
@@ -10,7 +12,7 @@ with test_tabs
 fn moment(tab: BrowserTab) -> Text {
   day = tab.texts(css(".date strong"))[0].replace(" of 28", "")
   grubs = tab.texts(css(".eaten")).map(eaten => eaten.cut(' ').0)
-  "{day}, {tab.texts(css(".time"))[0]}: {grubs.join(" ")}"
+  "{day}, {time_in(tab)}: {grubs.join(" ")}"
 }
 
 fn open_patches(tab: BrowserTab) -> List<Text> {
@@ -21,8 +23,8 @@ fn play_until(tab: BrowserTab, time: Str) { expect becomes_true(16s, () => tab.i
 
 // Each chick's grubs on the last morning, if the season that the tab has saved is left alone.
 fn final_grubs(tab: BrowserTab) -> List<Int> {
-  saved = json.decode<Diary>(tab.stored(:local, "season") else panic("nothing was saved"))
-  sighting.chicks(Diary { ..saved, now: season_ticks }.replay()).map(chick => chick.grubs)
+  sighting.chicks(Diary { ..saved_diary(tab), now: season_ticks }.replay())
+    .map(chick => chick.grubs)
 }
 
 // The same, from playing on in the tab and reading the cards after the flights.
@@ -202,10 +204,9 @@ test "the last evening can be wound back, and the last morning can't" {
   ] {
     tab.click(button)
     wait(6s)
-    before = (tab.screen(), tab.stored(:local, "season"))
+    before = shown_and_saved(tab)
     tab.press("b")
-    expect (tab.screen(), tab.stored(:local, "season")) == before
-      and not tab.is_visible("Wind back")
+    expect shown_and_saved(tab) == before and not tab.is_visible("Wind back")
   }
 }
 

@@ -1,5 +1,5 @@
 import test_tabs { css, wait }
-import ../playing { middle_of, open_saved, press_at }
+import ../playing { middle_of, open_saved, press_at, shown_and_saved }
 import ../rules/diary { Diary }
 import ../scene/point { Point }
 
@@ -9,11 +9,11 @@ const result = Diary { seed: 2, now: 28 * 64, suspect: :jago, flown: 4 }
 
 test "the question says what will be lost, and Cancel or Escape leaves everything as it was" {
   tab = open_saved(result)
-  before = (tab.screen(), tab.stored(:local, "season"))
+  before = shown_and_saved(tab)
   tab.click(each("Try again", "New brood"))
   expect tab.has_text(css("dialog"), "This season and its notebook will be lost.")
   if each(true, false) { tab.click("Cancel") } else { tab.press("escape") }
-  expect (tab.screen(), tab.stored(:local, "season")) == before
+  expect shown_and_saved(tab) == before
 }
 
 test "pressing Enter on and on never says yes" {

@@ -2,7 +2,7 @@ import json
 import test_tabs { BrowserTab, becomes_true, css, wait }
 import ../playing {
   at_nest, climb_down, middle_of, open_game, open_on_phone, open_saved, press_at, put_back,
-  with_stone,
+  saved_diary, with_stone,
 }
 import ../rules/diary { Diary, Entry }
 
@@ -67,8 +67,7 @@ fn pressed(tab: BrowserTab) -> List<Text> { tab.texts(css(".weighing [aria-press
 
 // The order from front to back, and the stone's count, in the season that the tab has saved.
 fn saved_nest(tab: BrowserTab) -> (List<Name>, Int) {
-  saved = tab.stored(:local, "season") else panic("nothing was saved")
-  chicks = sighting.chicks(json.decode<Diary>(saved).replay()).sorted_by(chick => chick.place)
+  chicks = sighting.chicks(saved_diary(tab).replay()).sorted_by(chick => chick.place)
   (chicks.map(chick => chick.name), chicks[3].stone_for)
 }
 

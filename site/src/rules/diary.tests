@@ -1,6 +1,7 @@
 import ./clifftop { Patch }
 import ./flight
 import ./placing { Placing }
+import ./season { expect_same }
 
 test "a diary replays to the very season that was played" (seed: Int, steps: List<(Move, u8)>) {
   var season = Season(seed), diary = Diary { seed }
@@ -11,10 +12,7 @@ test "a diary replays to the very season that was played" (seed: Int, steps: Lis
   }
 
   diary.now = season.now
-  replayed = json.decode<Diary>(json.encode(diary)).replay()
-  expect replayed.now == season.now and replayed.rope == season.rope
-  expect replayed.brood == season.brood and replayed.parents == season.parents
-  expect replayed.notebook == season.notebook and replayed.clifftop == season.clifftop
+  expect_same(json.decode<Diary>(json.encode(diary)).replay(), season)
 }
 
 test "a diary that never leaves the nest stops there" {
@@ -83,7 +81,7 @@ test "a reload at any time after using the stone changes nothing" {
     for _ in 0..if season.now < 740 { 1 } else { 40 } { season.tick() }
     diary.now = season.now
     var reloaded = json.decode<Diary>(json.encode(diary)).replay()
-    expect reloaded.brood == season.brood and reloaded.notebook == season.notebook
+    expect_same(reloaded, season)
     run_until(edit reloaded, 28 * 64)
     expect Name.all.map(name => reloaded.brood.chick(name).grubs) == [76, 144, 78, 47]
   }

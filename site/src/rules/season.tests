@@ -8,6 +8,13 @@ fn Season.pass(edit self, ticks: Int) {
 // The page's tests compare what it shows with this.
 pub fn true_brood(season: Season) -> Brood { season.brood }
 
+// Two seasons that should have gone the same way. A replay forgets `last_fed`, so that may differ.
+pub fn expect_same(season: Season, other: Season) {
+  expect season.now == other.now and season.seed == other.seed and season.rope == other.rope
+  expect season.brood == other.brood and season.parents == other.parents
+  expect season.notebook == other.notebook and season.clifftop == other.clifftop
+}
+
 test "the first beakful is handed out one grub at a time" {
   var season = Season(1)
   eaten = List.filled_by(8, _ => {
@@ -105,10 +112,11 @@ test "the chicks are weighed once, on reaching the nest, where the clock stops" 
   expect season.brood.order[0] == :pip
 }
 
-fn Season.visit(edit self, lifted: Name?) {
+// Ropes down, puts the chicks back and climbs up again.
+fn Season.visit(edit self, placing: Placing) {
   @play(:rope_down)
   @pass(6)
-  @play(:leave_nest(lifted))
+  @play(:put_back(placing))
   @pass(6)
 }
 
@@ -133,7 +141,7 @@ test "a lifted chick keeps the front for eight whole beakfuls, after any that wa
   season.play(:toggle(patch))
   season.pass(each(0, 700, 1300) + Int(start))
   interrupted = season.parents.count(parent => parent.stage == :feeding)
-  season.visit(lifted)
+  season.visit(Placing { front: lifted })
   for _ in 0..interrupted + 8 { expect season.finish_beakful() == lifted }
 
   expect season.brood.wedged() is none
@@ -142,7 +150,7 @@ test "a lifted chick keeps the front for eight whole beakfuls, after any that wa
 test "Pip, lifted after a beakful's first grub, is pushed back as the ninth new one begins" {
   var season = Season(1)
   season.pass(3)
-  season.visit(:pip)
+  season.visit(Placing { front: :pip })
   expect season.brood.grubs_eaten() == 1 and season.parents[0].grubs == 2
   for _ in 0..1 + 8 { expect season.finish_beakful() == :pip }
 
@@ -151,11 +159,11 @@ test "Pip, lifted after a beakful's first grub, is pushed back as the ninth new 
 
 test "a second visit leaves the lifted chick in front, unless it lifts another" {
   var season = Season(1)
-  season.visit(:pip)
+  season.visit(Placing { front: :pip })
   for _ in 0..1 + 3 { _ = season.finish_beakful() }
 
   (lifted, front, beakfuls) = each<(Name?, Name, Int)>((none, :pip, 5), (:tegen, :tegen, 8))
-  season.visit(lifted)
+  season.visit(Placing { front: lifted })
   for _ in 0..beakfuls { expect season.finish_beakful() == front }
 
   expect season.brood.wedged() is none
@@ -200,7 +208,7 @@ test "left alone for ten days, seed 2 has these grubs, and a visit finds these w
   expect season.day() == 11 and calendar.time_of(season.now) == "05:00"
   expect Name.all.map(name => season.brood.chick(name).grubs) == [36, 51, 15, 24]
 
-  season.visit(none)
+  season.visit(Placing {})
   expect Name.all.map(name => reading.history(season.notebook.visits, name)[0].grams)
     == [243, 237, 143, 163]
 }
@@ -234,13 +242,6 @@ test "a player who never leaves the rope starves the brood, but still reaches th
 fn Season.grubs(self) -> List<Int> { Name.all.map(name => @brood.chick(name).grubs) }
 fn Season.date(self) -> Text { "day {@day()}, {calendar.time_of(@now)}" }
 
-// Ropes down and puts the chicks back, and stops before the climb.
-fn Season.place(edit self, placing: Placing) {
-  @play(:rope_down)
-  @pass(6)
-  @play(:put_back(placing))
-}
-
 fn Season.pass_until_stone_has(edit self, feedings: Int) {
   while @brood.stone_for > feedings { _ = @finish_beakful() }
 }
@@ -249,7 +250,7 @@ fn on_day_11(placing: Placing) -> Season {
   var season = Season(2)
   season.pass(10 * 64)
   expect season.brood.order == [:jago, :pip, :morwen, :tegen] and season.grubs() == [36, 51, 15, 24]
-  season.place(placing)
+  season.visit(placing)
   season
 }
 
@@ -275,11 +276,11 @@ test "the same visit without the stone ends as it always did" {
 test "the stone applies to the rest of an interrupted beakful, which isn't counted" {
   var season = Season(2), without = Season(2)
   expect season.parents[0].grubs == 3
-  without.place(Placing {})
+  without.visit(Placing {})
   _ = without.finish_beakful()
   expect without.grubs() == [1, 1, 1, 0]
 
-  season.place(Placing { stone: :tegen })
+  season.visit(Placing { stone: :tegen })
   _ = season.finish_beakful()
   expect season.date() == "day 1, 09:45" and season.grubs() == [1, 1, 0, 1]
   expect season.brood.stone_for == 8
@@ -295,7 +296,7 @@ test "the stone applies to the rest of an interrupted beakful, which isn't count
 test "a later visit can leave, renew, change or empty the stone" {
   var season = on_day_11(Placing { stone: :jago })
   season.pass_until_stone_has(3)
-  for name in [Name.morwen, Name.pip, Name.tegen] { season.visit(name) }
+  for name in [Name.morwen, Name.pip, Name.tegen] { season.visit(Placing { front: name }) }
 
   expect season.brood.order == [:tegen, :pip, :morwen, :jago]
 
@@ -310,7 +311,7 @@ test "a later visit can leave, renew, change or empty the stone" {
     (Placing { front: :jago, stone: :tegen }, [:jago, :pip, :morwen, :tegen], :jago, 8),
   )
 
-  season.place(placing)
+  season.visit(placing)
   expect season.brood.order == order and season.brood.stone_for == left
   expect season.brood.wedged() == held
     and season.brood.wedged_for == if held is none { 0 } else { 8 }
@@ -327,7 +328,7 @@ test "a chick stays behind the stone for eight whole beakfuls, after any that wa
   season.play(:toggle(patch))
   season.pass(each(0, 1300) + Int(start))
   interrupted = season.parents.count(parent => parent.stage == :feeding)
-  season.place(Placing { stone: name })
+  season.visit(Placing { stone: name })
   for left in reverse 1..=interrupted + 8 {
     expect season.brood.behind_stone() == name and season.brood.stone_for == min(left, 8)
     _ = season.finish_beakful()
@@ -349,7 +350,7 @@ test "a beakful that a later visit interrupts still counts, unless the eight sta
     (Placing { stone: :pip }, 8),
   )
 
-  season.place(placing)
+  season.visit(placing)
   _ = season.finish_beakful()
   expect season.brood.stone_for == left
 }

@@ -1,6 +1,6 @@
 import ./diary { Diary, Entry }
 import ./placing { Placing }
-import ./season { Move, true_brood }
+import ./season { Move, expect_same }
 
 test "a press goes back four hours, or to the start, and not from the start or the last morning" {
   (now, expected) =
@@ -37,12 +37,6 @@ fn wind_back_slowly(edit moments: List<Season>) {
     if moments.size == 1 or moments[moments.size - 2].notebook.visits.size < dots { return }
     _ = moments.pop()
   }
-}
-
-fn expect_same(season: Season, other: Season) {
-  expect season.now == other.now and season.seed == other.seed and season.rope == other.rope
-  expect true_brood(season) == true_brood(other) and season.parents == other.parents
-  expect season.notebook == other.notebook and season.clifftop == other.clifftop
 }
 
 test "however play and winding back are mixed, the season is just as it was then" (

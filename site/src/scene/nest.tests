@@ -1,8 +1,7 @@
 import json
 import test_tabs { BrowserTab, becomes_true, css, wait }
-import ../playing { open_game, open_saved, put_back, routine, with_stone }
+import ../playing { one_visit, open_game, open_saved, put_back, routine, with_stone }
 import ../rules/calendar
-import ../rules/diary { Diary, Entry }
 import ../rules/names { Name }
 import ../rules/placing { Placing }
 
@@ -78,12 +77,6 @@ test "once a saved season is resumed, no grub flies until the next is handed ove
   expect tab.count(css(".morsel")) == 1 and tab.texts(css(".eaten")) != eaten
 }
 
-// Seed 2, with one visit that puts this chick behind the stone.
-fn stone_visit(name: Name, at: Int, until: Int) -> Diary {
-  leaving = Entry { at: at + 6, move: :put_back(Placing { stone: name }) }
-  Diary { seed: 2, now: until, entries: [Entry { at, move: :rope_down }, leaving] }
-}
-
 test "the stone's count drops as each feeding ends, from 8 to 1" {
   (now, time, count) = each<(Int, Text, List<Text>)>(
     (6, "06:30", ["8 feedings left"]),
@@ -96,7 +89,7 @@ test "the stone's count drops as each feeding ends, from 8 to 1" {
     (98, "13:30", []),
   )
 
-  tab = open_saved(stone_visit(:tegen, at: 0, until: now))
+  tab = open_saved(one_visit(Placing { stone: :tegen }, at: 0, until: now))
   expect tab.is_visible(time) and tab.texts(css(".stone-count")) == count
   expect tab.count(css(".nest .stone")) == 1
 }
@@ -108,7 +101,7 @@ test "a screen reader is told who is behind the stone" {
 }
 
 test "a grub that's won from behind the stone flies there" {
-  tab = open_saved(stone_visit(:tegen, at: 0, until: 6))
+  tab = open_saved(one_visit(Placing { stone: :tegen }, at: 0, until: 6))
   tab.click("Resume")
   expect becomes_true(25s, () => tab.texts(css(".eaten"))[2] == "1 grub")
   expect tab.count(css(".stone-count")) == 1
@@ -118,7 +111,7 @@ test "a grub that's won from behind the stone flies there" {
 
 test "the smallest chick and the biggest both show a gape above the stone, and a name below it" {
   (name, at, until) = each<(Name, Int, Int)>((:pip, 0, 13), (:jago, 1600, 1620))
-  tab = open_saved(stone_visit(name, at, until))
+  tab = open_saved(one_visit(Placing { stone: name }, at, until))
   tab.set_reduced_motion(true)
   stone = tab.bounding_box(css(".nest .stone"))
   gape = tab.bounding_box(css(".{name.name} .begging .gape"))
