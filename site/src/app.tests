@@ -1,6 +1,6 @@
 import test_tabs { BrowserTab, css, open_tab, wait }
 import ./playing { at_nest, open_game, open_saved, routine }
-import ./rules/calendar
+import ./rules/calendar { day_at, season_ticks }
 import ./rules/diary { Diary }
 import ./rules/names { Name }
 import ./rules/season { true_brood }
@@ -32,7 +32,7 @@ test "an hour passes in a second, or faster, and not at all in a pause" {
 }
 
 test "in the middle of a season, each card has its own chick's figures" {
-  diary = routine(until: 1000)
+  diary = routine(until: day_at(16, "15:00"))
   season = diary.replay()
   tab = open_saved(diary)
   expect tab.texts(css(".eaten"))
@@ -69,7 +69,12 @@ fn true_grams(diary: Diary) -> List<Int> {
 
 test "the cards and the nest stay the same while only the hidden weights change" {
   // Each pair of ticks is the start and the end of a wait between two feedings.
-  (start, end) = each((7, 13), (641, 647), (1618, 1628))
+  (start, end) = each(
+    (day_at(1, "06:45"), day_at(1, "08:15")),
+    (day_at(11, "05:15"), day_at(11, "06:45")),
+    (day_at(26, "09:30"), day_at(26, "12:00")),
+  )
+
   expect true_grams(routine(until: start)) != true_grams(routine(until: end))
   before = look_of_brood(open_saved(routine(until: start)))
   tab = open_saved(routine(until: end))
@@ -82,7 +87,7 @@ test "the forecast comes true, and the patches feel it" {
       .filled_by(27, index => index + 1)
       .first_where(day => weather.on_day(2, day + 1) == :wet))
     else panic("it never rains")
-  tab = open_saved(Diary { seed: 2, now: eve * 64 - 1 })
+  tab = open_saved(Diary { seed: 2, now: day_at(eve, "20:45") })
   expect tab.is_visible("Wet tomorrow") and not tab.is_visible("Wet today")
   tab.click("Resume")
   wait(1s)
@@ -95,7 +100,7 @@ test "each picture has the weather that was forecast for it" {
   seeds = List.filled_by(50, seed => seed)
   seed = seeds.first_where(seed => weather.on_day(seed, eve + 1) == forecast)
     else panic("no season has that weather")
-  tab = open_saved(Diary { seed, now: eve * 64 - 1 })
+  tab = open_saved(Diary { seed, now: day_at(eve, "20:45") })
   expect tab.is_visible("{forecast.label} tomorrow")
   tab.click("Resume")
   wait(1s)
@@ -137,7 +142,7 @@ test "the help and the nest both explain the stone, and give the mark for crossi
 }
 
 test "the help explains winding back, and lists its key, which does nothing meanwhile" {
-  tab = open_saved(Diary { seed: 2, now: 32 })
+  tab = open_saved(Diary { seed: 2, now: day_at(1, "13:00") })
   tab.click("How to play")
   expect tab.has_text(css(".help"), "Wind back takes the season back 4 hours")
   expect tab.has_text(css(".help"), "as far as your latest weighing")
@@ -148,7 +153,7 @@ test "the help explains winding back, and lists its key, which does nothing mean
 }
 
 test "starting over asks first" {
-  tab = open_saved(routine(until: 5 * 64))
+  tab = open_saved(routine(until: day_at(6, "05:00")))
   tab.click("Start over")
   tab.click("Cancel")
   expect tab.is_visible("Day 6 of 28")
@@ -169,14 +174,14 @@ test "sound starts off, and a feeding plays through with it on" {
 }
 
 test "the page fits a phone" {
-  tab = open_saved(routine(until: each(9 * 64, 28 * 64)))
+  tab = open_saved(routine(until: each(day_at(10, "05:00"), season_ticks)))
   tab.resize(360, 740)
   expect not tab.overflows_horizontally(css("html"))
 }
 
 test "clicking about at random breaks nothing" {
   set_time_limit(120s)
-  tab = open_saved(routine(until: each(0, 28 * 64 - 16)))
+  tab = open_saved(routine(until: each(0, day_at(28, "17:00"))))
   tab.run_random_steps(40)
   expect tab.count(css("h1")) == 1
 }

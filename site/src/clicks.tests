@@ -1,5 +1,6 @@
 import test_tabs { BrowserTab, becomes_true, css, wait }
 import ./playing { Pointer, at_nest, middle_of, open_game, open_saved, press_at, shown_and_saved }
+import ./rules/calendar { day_at }
 import ./rules/diary { Diary }
 
 with test_tabs
@@ -8,8 +9,8 @@ with test_tabs
 type Surprise = nest | question
 
 table just_before(surprise: Surprise) -> Diary {
-  :nest     => Diary { ..at_nest, now: 645 }
-  :question => Diary { seed: 2, now: 1791 }
+  :nest     => Diary { ..at_nest, now: day_at(11, "06:15") }
+  :question => Diary { seed: 2, now: day_at(28, "20:45") }
 }
 
 table buttons(surprise: Surprise) -> Str {

@@ -2,6 +2,7 @@ import json
 import random
 import test_tabs { BrowserTab, becomes_true, css, wait }
 import ./playing { climb_down, last_morning, open_game, open_saved, put_back, routine, time_in }
+import ./rules/calendar { day_at }
 import ./rules/diary { Diary }
 
 with test_tabs
@@ -47,7 +48,7 @@ test "two tabs share one season, and only the last to be used runs its clock" {
 
 // Two windows show 12:00 on day 1. Resume is pressed in the first, and 1.3 s later in the second.
 fn resume_in_both() -> (BrowserTab, BrowserTab) {
-  first = open_saved(Diary { seed: 2, now: 28 })
+  first = open_saved(Diary { seed: 2, now: day_at(1, "12:00") })
   second = open_game()
   first.click("Resume")
   wait(1.3s)
@@ -91,7 +92,7 @@ const draws: List<Use> = Use.all + [Use.play_or_pause, Use.play_or_pause, Use.pl
 test "of several windows, only the last to be used keeps time, and from the time that it shows" {
   set_time_limit(120s)
   var luck = random.new(each(0..4))
-  tabs = [open_saved(Diary { seed: 2, now: 28 }), open_game(), open_game()]
+  tabs = [open_saved(Diary { seed: 2, now: day_at(1, "12:00") }), open_game(), open_game()]
   var keeper: Int? = none
   for _ in 0..40 {
     seat = luck.below(tabs.size)
@@ -124,8 +125,8 @@ test "of several windows, only the last to be used keeps time, and from the time
 }
 
 test "Resume plays on even if it crosses with the other window's hourly save" {
-  tab = open_saved(Diary { seed: 2, now: 32 })
-  last_save = json.encode(Diary { seed: 2, now: 36 })
+  tab = open_saved(Diary { seed: 2, now: day_at(1, "13:00") })
+  last_save = json.encode(Diary { seed: 2, now: day_at(1, "14:00") })
   is_save_first = each(true, false)
   if is_save_first { tab.store(:local, "season", last_save, is_heard: false) }
   tab.click("Resume")
@@ -138,7 +139,7 @@ test "Resume plays on even if it crosses with the other window's hourly save" {
 }
 
 test "a running window that didn't hear another take over stops before its next save" {
-  tab = open_saved(Diary { seed: 2, now: 32 })
+  tab = open_saved(Diary { seed: 2, now: day_at(1, "13:00") })
   tab.click("Resume")
   tab.store(:local, "turn", "2", is_heard: false)
   wait(3s)
@@ -146,14 +147,15 @@ test "a running window that didn't hear another take over stops before its next 
 }
 
 test "a tab that slept while another played on doesn't put the season back" {
-  tab = open_saved(routine(until: 64))
-  tab.store(:local, "season", json.encode(routine(until: 20 * 64)), is_heard: false)
+  tab = open_saved(routine(until: day_at(2, "05:00")))
+  tab.store(:local, "season", json.encode(routine(until: day_at(21, "05:00"))), is_heard: false)
   tab.click("Resume")
   tab.reload()
   expect tab.texts(css(".date strong")) == ["Day 21 of 28"]
 }
 
-const second_day = routine(until: 64)
+const second_day = routine(until: day_at(2, "05:00"))
+const on_rope = routine(until: day_at(3, "05:00"))
 
 test "whatever is done in a tab that missed a save, it keeps that save and shows it" {
   set_time_limit(120s)
@@ -167,8 +169,8 @@ test "whatever is done in a tab that missed a save, it keeps that save and shows
     (second_day, [], ["Wind back"]),
     (second_day, [], ["Rope down and weigh"]),
     (second_day, [], ["Start over", "Leave this brood"]),
-    (Diary { ..routine(until: 128), now: 133 }, ["4×", "Resume"], []),
-    (Diary { ..routine(until: 128), now: 134 }, [], ["Pip in front", "Put them back as chosen"]),
+    (Diary { ..on_rope, now: day_at(3, "06:15") }, ["4×", "Resume"], []),
+    (Diary { ..on_rope, now: day_at(3, "06:30") }, [], ["Pip in front", "Put them back as chosen"]),
     (last_morning, [], ["Jago"]),
     (last_morning, ["Jago"], ["Let Morwen fly"]),
     (Diary { ..last_morning, suspect: :pip, flown: 4 }, [], ["Try again", "Back to day 1"]),
@@ -178,7 +180,7 @@ test "whatever is done in a tab that missed a save, it keeps that save and shows
   tab = open_saved(start)
   for button in before { tab.click(button) }
 
-  newer = json.encode(Diary { ..routine(until: 300), seed: 5 })
+  newer = json.encode(Diary { ..routine(until: day_at(5, "16:00")), seed: 5 })
   tab.store(:local, "season", newer, is_heard: false)
   for button in after { tab.click(button) }
 

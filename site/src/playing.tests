@@ -1,9 +1,11 @@
 // Steps that the page tests share.
 import json
 import test_tabs { BrowserTab, css, open_blank_tab, open_tab, wait }
+import ./rules/calendar { day_at, season_ticks }
 import ./rules/clifftop { Patch }
 import ./rules/diary { Diary, Entry }
 import ./rules/placing { Placing }
+import ./rules/rope { climb_ticks }
 import ./scene/point { Point }
 
 // At four frames a second, each frame is one tick at the slowest speed.
@@ -25,35 +27,42 @@ pub fn put_back(tab: BrowserTab, choices: [Str]) {
 }
 
 // Seed 2, left alone until the player reaches the nest on day 11.
-pub const at_nest = Diary { seed: 2, now: 646, entries: [Entry { at: 640, move: :rope_down }] }
+pub const at_nest = Diary {
+  seed: 2,
+  now: day_at(11, "06:30"),
+  entries: [Entry { at: day_at(11, "05:00"), move: :rope_down }],
+}
 
 // Seed 2, with one visit, for which the player ropes down at `at`.
 pub fn one_visit(placing: Placing, at: Int, until: Int) -> Diary {
-  entries = [Entry { at, move: :rope_down }, Entry { at: at + 6, move: :put_back(placing) }]
+  entries = [
+    Entry { at, move: :rope_down },
+    Entry { at: at + climb_ticks, move: :put_back(placing) },
+  ]
   Diary { seed: 2, now: until, entries }
 }
 
 // The visit of `at_nest`, at which Tegen was then put in front and Jago behind the stone.
 pub fn with_stone(until: Int) -> Diary {
-  one_visit(Placing { front: :tegen, stone: :jago }, at: 640, until: until)
+  one_visit(Placing { front: :tegen, stone: :jago }, at: day_at(11, "05:00"), until: until)
 }
 
 // A season in which the player opens the next patch each day, and lifts Pip every third day.
 pub fn routine(until: Int) -> Diary {
   patches: [Patch; 5] = [:cow_pasture, :dunes, :old_wall, :ant_bank, :sheep_walk]
   var entries = List<Entry>()
-  for day in 0..28 {
-    entries.push(Entry { at: day * 64, move: :toggle(patches[day % 5]) })
-    if day % 3 == 2 {
-      entries.push(Entry { at: day * 64, move: :rope_down })
-      entries.push(Entry { at: day * 64 + 6, move: :leave_nest(:pip) })
+  for day in 1..=28 {
+    entries.push(Entry { at: day_at(day, "05:00"), move: :toggle(patches[(day - 1) % 5]) })
+    if day % 3 == 0 {
+      entries.push(Entry { at: day_at(day, "05:00"), move: :rope_down })
+      entries.push(Entry { at: day_at(day, "06:30"), move: :leave_nest(:pip) })
     }
   }
 
   Diary { seed: 2, now: until, entries: entries.filter(entry => entry.at <= until) }
 }
 
-pub const last_morning = routine(until: 28 * 64)
+pub const last_morning = routine(until: season_ticks)
 
 pub fn open_saved(diary: Diary) -> BrowserTab {
   tab = open_game()

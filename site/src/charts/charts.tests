@@ -1,6 +1,8 @@
 import test_tabs { BrowserTab, becomes_true, css, role, wait }
 import ../playing { climb_down, open_game, open_saved, routine }
+import ../rules/calendar { day_at }
 import ../rules/diary { Diary, Entry }
+import ../rules/rope { climb_ticks, visit_ticks }
 
 test "the charts have no dots without a visit, and four more for each one" with test_tabs {
   tab = open_game()
@@ -72,7 +74,7 @@ fn figures_in(text: Str) -> List<Int> {
 
 test "the table has every figure that pointing at a dot gives" with test_tabs {
   // There have been three visits by day 10.
-  tab = open_saved(routine(until: 9 * 64))
+  tab = open_saved(routine(until: day_at(10, "05:00")))
   chart = each("growth", "honesty")
   var tips = List<List<Int>>()
   for name in Name.all {
@@ -94,8 +96,8 @@ test "the table has every figure that pointing at a dot gives" with test_tabs {
   expect cells == tips
 }
 
-// It's 14:00 on day 27, after nine visits.
-const crowded = routine(until: 26 * 64 + 36)
+// There have been nine visits by then.
+const crowded = routine(until: day_at(27, "14:00"))
 
 fn center_of(tab: BrowserTab, dot: Str) -> Point {
   [x, y] = ["cx", "cy"].filter_map(name => tab.attribute(dot, name)?.to_float())
@@ -193,8 +195,8 @@ fn starved_until_scale_starts_at(low: Int) -> Diary {
   var diary = Diary { seed: 2 }
   while honesty_plot(diary.replay().notebook.visits).x.low != low {
     diary.entries.push(Entry { at: diary.now, move: :rope_down })
-    diary.entries.push(Entry { at: diary.now + 6, move: :leave_nest(none) })
-    diary.now += 12
+    diary.entries.push(Entry { at: diary.now + climb_ticks, move: :leave_nest(none) })
+    diary.now += visit_ticks
   }
 
   diary

@@ -3,6 +3,7 @@ import ../playing {
   Pointer, last_morning, middle_of, open_on_phone, open_saved, press_at, routine, saved_diary,
   with_stone,
 }
+import ../rules/calendar { day_at, season_ticks }
 import ../rules/diary { Diary }
 import ../rules/placing { Placing }
 import ../rules/season { true_brood }
@@ -12,7 +13,7 @@ with test_tabs
 fn narration(tab: BrowserTab) -> Text { tab.texts(css(".narrator p"))[0] }
 
 test "the season ends with a flight for each youngster, and the truth about it" {
-  tab = open_saved(routine(until: 28 * 64 - 4))
+  tab = open_saved(routine(until: day_at(28, "20:00")))
   expect tab.is_disabled("Rope down and weigh")
   tab.click("Resume")
   wait(2s)
@@ -39,7 +40,7 @@ test "the season ends with a flight for each youngster, and the truth about it" 
 }
 
 test "it rains on the last morning if rain was forecast" {
-  tab = open_saved(Diary { seed: 3, now: 28 * 64 - 1 })
+  tab = open_saved(Diary { seed: 3, now: day_at(28, "20:45") })
   expect tab.is_visible("Wet tomorrow")
   tab.click("Resume")
   wait(1s)
@@ -54,7 +55,7 @@ test "a wrong guess is corrected, and a reload doesn't give another" {
 
 test "a late tap on Pause doesn't name a suspect" {
   set_time_limit(120s)
-  tab = open_on_phone(Diary { seed: 2, now: 1776 }, width: 390)
+  tab = open_on_phone(Diary { seed: 2, now: day_at(28, "17:00") }, width: 390)
   tab.set_frame_rate(20)
   tab.tap("4×")
   tab.tap("Resume")
@@ -88,7 +89,7 @@ fn shows_result(tab: BrowserTab) -> Bool {
 
 test "clicking on and on through the last flight doesn't erase the result" {
   set_time_limit(120s)
-  diary = Diary { seed: 2, now: 28 * 64, suspect: :jago, flown: 3 }
+  diary = Diary { seed: 2, now: season_ticks, suspect: :jago, flown: 3 }
   pointer = each<Pointer>(:mouse, :finger)
   tab = if pointer == :finger { open_on_phone(diary, width: 390) } else { open_saved(diary) }
   tab.set_frame_rate(4)
@@ -117,7 +118,7 @@ fn cards_with_stone(tab: BrowserTab) -> List<Bool> {
 }
 
 test "only Jago's card speaks of the stone, and not until it has landed" {
-  diary = Diary { ..with_stone(until: 28 * 64), suspect: :jago, flown: 1 }
+  diary = Diary { ..with_stone(until: season_ticks), suspect: :jago, flown: 1 }
   expect cards_with_stone(open_saved(diary)) == [false, false, false, false]
 
   tab = open_saved(Diary { ..diary, flown: 4 })
@@ -131,7 +132,7 @@ test "only Jago's card speaks of the stone, and not until it has landed" {
 test "a card counts every visit that put its chick behind the stone" {
   var diary = Diary { ..last_morning, suspect: :jago, flown: 4 }
   for edit entry in diary.entries {
-    stone: Name = if entry.at < 6 * 64 { :morwen } else { :tegen }
+    stone: Name = if entry.at < day_at(7, "05:00") { :morwen } else { :tegen }
     if entry.move is :leave_nest(_) { entry.move = :put_back(Placing { front: :pip, stone }) }
   }
 

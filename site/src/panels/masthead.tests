@@ -3,6 +3,7 @@ import ../playing {
   at_nest, open_game, open_on_phone, open_saved, put_back, saved_diary, shown_and_saved, time_in,
   with_stone,
 }
+import ../rules/calendar { day_at }
 import ../rules/diary { Diary, Entry }
 import ../rules/sighting
 
@@ -59,7 +60,7 @@ test "winding back at 4× pauses four hours earlier, and the same hours come aga
 }
 
 test "B skips the night, goes further each time, and is saved for a reload and another tab" {
-  tab = open_saved(Diary { seed: 2, now: 132 })
+  tab = open_saved(Diary { seed: 2, now: day_at(3, "06:00") })
   other = open_game()
   expect moment(other) == "Day 3, 06:00: 8 12 5 5" and tab.is_visible("Hot today")
   tab.press("b")
@@ -74,7 +75,7 @@ test "B skips the night, goes further each time, and is saved for a reload and a
 }
 
 test "winding back in one tab stops the clock that another is running" {
-  running = open_saved(Diary { seed: 2, now: 28 })
+  running = open_saved(Diary { seed: 2, now: day_at(1, "12:00") })
   other = open_game()
   running.click("Resume")
   play_until(running, "13:00")
@@ -87,7 +88,7 @@ test "winding back in one tab stops the clock that another is running" {
 fn regret_the_ant_bank() -> BrowserTab {
   tab = open_saved(Diary {
     seed: 2,
-    now: 516,
+    now: day_at(9, "06:00"),
     entries: [Entry { at: 0, move: :toggle(:cow_pasture) }],
   })
 
@@ -158,7 +159,7 @@ fn notebook_pages(tab: BrowserTab) -> List<Text> {
 }
 
 test "a chick that has come out goes back behind the stone, and the notebook is unchanged" {
-  tab = open_saved(with_stone(until: 732))
+  tab = open_saved(with_stone(until: day_at(12, "12:00")))
   expect moment(tab) == "Day 12, 12:00: 40 51 23 29" and tab.count(css(".stone-count")) == 0
   pages = notebook_pages(tab)
 
@@ -185,7 +186,7 @@ test "the clock stops at the latest weighing, which keeps its dots, its choices 
 }
 
 test "a descent that hasn't reached the nest is undone, and costs nothing" {
-  tab = open_saved(Diary { seed: 2, now: 28 })
+  tab = open_saved(Diary { seed: 2, now: day_at(1, "12:00") })
   tab.click("Rope down and weigh")
   play_until(tab, "13:00")
   tab.click("Wind back")
@@ -194,7 +195,7 @@ test "a descent that hasn't reached the nest is undone, and costs nothing" {
 }
 
 test "the last evening can be wound back, and the last morning can't" {
-  tab = open_saved(Diary { seed: 2, now: 1791 })
+  tab = open_saved(Diary { seed: 2, now: day_at(28, "20:45") })
   expect tab.is_visible("20:45")
   tab.click("Wind back")
   expect moment(tab) == "Day 28, 16:45: 95 150 33 63"
@@ -212,7 +213,7 @@ test "the last evening can be wound back, and the last morning can't" {
 
 test "the button is beside Resume at any width, and the keys still work once it's disabled" {
   set_time_limit(120s)
-  tab = open_saved(Diary { seed: 2, now: 8 })
+  tab = open_saved(Diary { seed: 2, now: day_at(1, "07:00") })
   tab.resize(each(320, 360, 390, 740, 1088), 800)
   button = tab.bounding_box("Wind back")
   expect button.y == tab.bounding_box("Resume").y and not tab.overflows_horizontally(css("html"))
@@ -228,7 +229,7 @@ test "the button is beside Resume at any width, and the keys still work once it'
 }
 
 test "a phone has the clock's controls on one line, and a tap winds back" {
-  tab = open_on_phone(Diary { seed: 2, now: 32 }, width: each(360, 390))
+  tab = open_on_phone(Diary { seed: 2, now: day_at(1, "13:00") }, width: each(360, 390))
   button = tab.bounding_box("Wind back")
   expect tab.bounding_box("4×").y < button.y + button.height
   tab.tap("Wind back")

@@ -1,5 +1,6 @@
 import test_tabs { BrowserTab, css, wait }
 import ../playing { climb_down, open_game, open_saved, put_back }
+import ../rules/calendar { day_at, season_ticks }
 import ../rules/diary { Diary }
 
 with test_tabs
@@ -10,7 +11,7 @@ fn tags(tab: BrowserTab) -> List<Text> {
 }
 
 test "both choices are listed on leaving the nest, and a visit that's escaped adds none" {
-  tab = open_saved(Diary { seed: 2, now: 640 })
+  tab = open_saved(Diary { seed: 2, now: day_at(11, "05:00") })
   tab.click("Weights")
   climb_down(tab)
   put_back(tab, ["Tegen in front", "Jago behind the stone"])
@@ -35,7 +36,7 @@ test "a save from before there was a stone ends the same, and says who was put i
   tab.store(
     :local,
     "season",
-    `{"seed":2,"now":1792,"entries":` + moves + `,"suspect":"jago","flown":4}`,
+    `{"seed":2,"now":` + "{season_ticks}" + `,"entries":` + moves + `,"suspect":"jago","flown":4}`,
   )
   expect tab.texts(css(".truth")).map(truth => Text(truth.cut('.').0))
     == ["Ate 104 grubs", "Ate 167 grubs", "Ate 41 grubs", "Ate 33 grubs"]

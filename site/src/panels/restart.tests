@@ -1,11 +1,12 @@
 import test_tabs { css, wait }
 import ../playing { middle_of, open_saved, press_at, shown_and_saved }
+import ../rules/calendar { season_ticks }
 import ../rules/diary { Diary }
 import ../scene/point { Point }
 
 with test_tabs
 
-const result = Diary { seed: 2, now: 28 * 64, suspect: :jago, flown: 4 }
+const result = Diary { seed: 2, now: season_ticks, suspect: :jago, flown: 4 }
 
 test "the question says what will be lost, and Cancel or Escape leaves everything as it was" {
   tab = open_saved(result)

@@ -4,6 +4,7 @@ import ../playing {
   at_nest, climb_down, middle_of, open_game, open_on_phone, open_saved, press_at, put_back,
   saved_diary, with_stone,
 }
+import ../rules/calendar { day_at }
 import ../rules/diary { Diary, Entry }
 
 with test_tabs
@@ -43,7 +44,7 @@ test "a visit holds up the first grub from 05:45 until 08:45" {
 
 test "what the notebook says a visit costs is true on the last evening too" {
   // The next grub is due at 19:30, and this visit puts it off only until the last meal at 21:00.
-  tab = open_saved(Diary { seed: 0, now: 1776 })
+  tab = open_saved(Diary { seed: 0, now: day_at(28, "17:00") })
   expect tab.is_visible("17:00")
   expect tab.texts(css("aside > p"))
     == ["0 visits so far. Each keeps the parents from feeding for 3 hours."]
@@ -102,10 +103,13 @@ test "a choice can be made and taken back with only the keyboard" {
   expect saved_nest(tab) == ([:jago, :pip, :tegen, :morwen], 8)
 }
 
+const before_second_visit = with_stone(until: day_at(12, "05:15"))
+
 // Back at the nest, when Jago has three feedings left behind the stone.
 const second_visit = Diary {
-  ..with_stone(until: 711),
-  entries: with_stone(until: 711).entries + [Entry { at: 705, move: :rope_down }],
+  ..before_second_visit,
+  now: day_at(12, "06:45"),
+  entries: before_second_visit.entries + [Entry { at: before_second_visit.now, move: :rope_down }],
 }
 
 test "Escape, or choosing nobody, leaves the stone's chick and its count alone" {
@@ -144,7 +148,7 @@ test "both choices can be made on a phone, where the way out is always in view" 
 
 test "a late tap on a patch doesn't end the visit, or choose a chick" {
   set_time_limit(120s)
-  tab = open_on_phone(Diary { seed: 2, now: 640 }, width: 390)
+  tab = open_on_phone(Diary { seed: 2, now: day_at(11, "05:00") }, width: 390)
   tab.set_frame_rate(20)
   tab.tap("Rope down")
   dunes = middle_of(tab, "Dunes")
@@ -170,11 +174,11 @@ test "a late tap on a patch doesn't end the visit, or choose a chick" {
 // Back at the nest late in a neglected season, with the longest name behind the stone.
 const late_visit = Diary {
   seed: 2,
-  now: 1318,
+  now: day_at(21, "14:30"),
   entries: [
-    Entry { at: 1300, move: :rope_down },
-    Entry { at: 1306, move: :put_back(Placing { stone: :morwen }) },
-    Entry { at: 1312, move: :rope_down },
+    Entry { at: day_at(21, "10:00"), move: :rope_down },
+    Entry { at: day_at(21, "11:30"), move: :put_back(Placing { stone: :morwen }) },
+    Entry { at: day_at(21, "13:00"), move: :rope_down },
   ],
 }
 

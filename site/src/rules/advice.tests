@@ -1,3 +1,4 @@
+import ./calendar { day_at }
 import ./diary { Diary, Entry }
 
 fn advice_at(now: Int, entries: List<Entry>) -> Text {
@@ -9,18 +10,20 @@ const second_patch = Entry { at: 0, move: :toggle(:dunes) }
 test "a newcomer is led to open a second patch, and then to begin" {
   expect advice_at(0, []).ends_with("Open a second feeding patch, and press Begin.")
   expect advice_at(0, [second_patch]).ends_with("Now press Begin.")
-  expect advice_at(8, []) == "Both parents are digging in one patch. Open a second."
+  expect advice_at(day_at(1, "07:00"), [])
+    == "Both parents are digging in one patch. Open a second."
 }
 
 test "a worn patch is pointed out" {
-  expect advice_at(4 * 64, [second_patch]).starts_with("The parents have worn out the sheep walk.")
+  expect advice_at(day_at(5, "05:00"), [second_patch])
+    .starts_with("The parents have worn out the sheep walk.")
 }
 
 test "a chick that has gone quiet is pointed out, but not just after a visit" {
-  var diary = Diary { seed: 2, now: 10 * 64, entries: [second_patch] }
+  var diary = Diary { seed: 2, now: day_at(11, "05:00"), entries: [second_patch] }
   expect about_visits(diary.replay()) is some(advice) and advice.contains("has gone quiet")
 
-  diary.entries.push(Entry { at: 9 * 64, move: :rope_down })
-  diary.entries.push(Entry { at: 9 * 64 + 6, move: :leave_nest(none) })
+  diary.entries.push(Entry { at: day_at(10, "05:00"), move: :rope_down })
+  diary.entries.push(Entry { at: day_at(10, "06:30"), move: :leave_nest(none) })
   expect about_visits(diary.replay()) is none
 }

@@ -1,3 +1,4 @@
+import ./calendar { day_at, season_ticks }
 import ./clifftop { Patch }
 import ./flight
 import ./placing { Placing }
@@ -16,8 +17,13 @@ test "a diary replays to the very season that was played" (seed: Int, steps: Lis
 }
 
 test "a diary that never leaves the nest stops there" {
-  season = Diary { seed: 1, now: 500, entries: [Entry { at: 10, move: :rope_down }] }.replay()
-  expect season.now == 16 and season.rope == :at_nest
+  season = Diary {
+    seed: 1,
+    now: day_at(8, "18:00"),
+    entries: [Entry { at: day_at(1, "07:30"), move: :rope_down }],
+  }.replay()
+
+  expect season.now == day_at(1, "09:00") and season.rope == :at_nest
 }
 
 test "any diary can be played to the end, even with its entries out of order" (
@@ -49,7 +55,7 @@ fn save_without_stone(seed: Int) -> Text {
     entries.push("\{\"at\":{at + 6},\"move\":\{\"leave_nest\":{lifts[visit * seed % 5]}}}")
   }
 
-  "\{\"seed\":{seed},\"now\":1792,\"entries\":[{entries.join(",")}]}"
+  "\{\"seed\":{seed},\"now\":{season_ticks},\"entries\":[{entries.join(",")}]}"
 }
 
 test "forty seasons that never use the stone end just as they did before there was one" {
@@ -70,19 +76,24 @@ test "a save that gives one chick both places can't be read" {
 }
 
 test "a reload at any time after using the stone changes nothing" {
-  var diary = Diary { seed: 2, now: 646, entries: [Entry { at: 640, move: :rope_down }] }
+  var diary = Diary {
+    seed: 2,
+    now: day_at(11, "06:30"),
+    entries: [Entry { at: day_at(11, "05:00"), move: :rope_down }],
+  }
+
   var season = diary.replay()
   move = Move.put_back(Placing { front: :tegen, stone: :jago })
   season.play(move)
-  diary.entries.push(Entry { at: 646, move })
+  diary.entries.push(Entry { at: day_at(11, "06:30"), move })
 
-  // Jago comes out at tick 730. After that, a reload is tried every ten hours.
+  // Jago comes out at 11:30 on day 12. After that, a reload is tried every ten hours.
   while not season.is_over() {
-    for _ in 0..if season.now < 740 { 1 } else { 40 } { season.tick() }
+    for _ in 0..if season.now < day_at(12, "14:00") { 1 } else { 40 } { season.tick() }
     diary.now = season.now
     var reloaded = json.decode<Diary>(json.encode(diary)).replay()
     expect_same(reloaded, season)
-    run_until(edit reloaded, 28 * 64)
+    run_until(edit reloaded, season_ticks)
     expect Name.all.map(name => reloaded.brood.chick(name).grubs) == [76, 144, 78, 47]
   }
 }

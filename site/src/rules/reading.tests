@@ -1,10 +1,12 @@
+import ./calendar { day_at, ticks_per_day }
+
 test "a reading compares a chick with the handbook at its own age" {
   weighing = Weighing { milligrams: 55_600, noise: 31 }
-  visit = Visit { at: 2 * 64, weighings: [weighing; 4] }
+  visit = Visit { at: day_at(3, "05:00"), weighings: [weighing; 4] }
 
   // Two days in, Pip is six days old and should weigh 56 g, and Jago is ten and should weigh 112 g.
   expect history([visit], :pip)
-    == [Reading { at: 128, age: 384, grams: 56, condition: 99, noise: 31 }]
+    == [Reading { at: visit.at, age: 6 * ticks_per_day, grams: 56, condition: 99, noise: 31 }]
   expect of_visit(visit, :jago).condition == 50
 }
 

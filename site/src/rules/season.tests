@@ -1,9 +1,12 @@
+import ./calendar { day_at }
 import ./chick { habit_of }
 import ./reading
 
 fn Season.pass(edit self, ticks: Int) {
   for _ in 0..ticks { @tick() }
 }
+
+fn Season.pass_until(edit self, tick: Tick) { @pass(tick - @now) }
 
 // The page's tests compare what it shows with this.
 pub fn true_brood(season: Season) -> Brood { season.brood }
@@ -29,7 +32,7 @@ test "the first beakful is handed out one grub at a time" {
 test "the parents take a patch each, and leave the closed ones alone" {
   var season = Season(1)
   season.play(:toggle(:dunes))
-  season.pass(64)
+  season.pass_until(day_at(2, "05:00"))
   worn = Patch.all.filter(patch => season.clifftop.richness(patch) < 1000)
   expect worn == [:sheep_walk, :dunes]
 }
@@ -45,7 +48,7 @@ test "the parents never feed at the same time" (seed: Int, patch: Patch) {
 
 test "the season stops after 28 days" {
   var season = Season(1)
-  season.pass(28 * 64 - 1)
+  season.pass_until(day_at(28, "20:45"))
   expect not season.is_over()
   season.pass(5)
   expect season.is_over() and season.day() == 29
@@ -78,36 +81,37 @@ test "a visit at any time delays the next grub, by three hours if there are thre
   season.play(:toggle(patch))
   while season.can_rope_down() {
     (undisturbed, delayed) = without_and_with_visit(season)
-    if undisturbed + 3 * 4 <= 28 * 64 {
-      expect delayed == undisturbed + 3 * 4
+    if undisturbed + 3 * ticks_per_hour <= season_ticks {
+      expect delayed == undisturbed + 3 * ticks_per_hour
     } else {
-      expect delayed is none or (delayed == 28 * 64 and undisturbed < 28 * 64)
+      expect delayed is none or (delayed == season_ticks and undisturbed < season_ticks)
     }
 
     season.tick()
   }
 
-  expect season.now == 28 * 64 - 3 * 4
+  expect season.now == day_at(28, "18:00")
 }
 
 test "on the last evening, a visit puts the next grub off until the last meal, or for good" {
   var sooner = Season(0), lost = Season(5)
-  sooner.pass(1776)
-  lost.pass(1776)
-  expect without_and_with_visit(sooner) == (1786, some(1792))
+  sooner.pass_until(day_at(28, "17:00"))
+  lost.pass_until(day_at(28, "17:00"))
+  expect without_and_with_visit(sooner) == (day_at(28, "19:30"), some(season_ticks))
   expect without_and_with_visit(lost).1 is none
 }
 
 test "the chicks are weighed once, on reaching the nest, where the clock stops" {
   var season = Season(1)
   season.play(:rope_down)
-  season.pass(5)
+  season.pass_until(day_at(1, "06:15"))
   season.play(:rope_down)
   season.play(:leave_nest(:pip))
   expect season.notebook.visits.is_empty() and season.brood.order[0] != :pip
 
   season.pass(50)
-  expect season.now == 6 and season.notebook.visits.map(visit => visit.at) == [6]
+  expect season.now == day_at(1, "06:30")
+  expect season.notebook.visits.map(visit => visit.at) == [season.now]
   season.play(:leave_nest(:pip))
   expect season.brood.order[0] == :pip
 }
@@ -115,9 +119,9 @@ test "the chicks are weighed once, on reaching the nest, where the clock stops" 
 // Ropes down, puts the chicks back and climbs up again.
 fn Season.visit(edit self, placing: Placing) {
   @play(:rope_down)
-  @pass(6)
+  @pass(climb_ticks)
   @play(:put_back(placing))
-  @pass(6)
+  @pass(climb_ticks)
 }
 
 // Runs until a parent has given the last grub of a beakful, and returns who was in front for it.
@@ -139,7 +143,7 @@ test "a lifted chick keeps the front for eight whole beakfuls, after any that wa
 ) {
   var season = Season(seed)
   season.play(:toggle(patch))
-  season.pass(each(0, 700, 1300) + Int(start))
+  season.pass_until(each(0, day_at(11, "20:00"), day_at(21, "10:00")) + Int(start))
   interrupted = season.parents.count(parent => parent.stage == :feeding)
   season.visit(Placing { front: lifted })
   for _ in 0..interrupted + 8 { expect season.finish_beakful() == lifted }
@@ -149,7 +153,7 @@ test "a lifted chick keeps the front for eight whole beakfuls, after any that wa
 
 test "Pip, lifted after a beakful's first grub, is pushed back as the ninth new one begins" {
   var season = Season(1)
-  season.pass(3)
+  season.pass_until(day_at(1, "05:45"))
   season.visit(Placing { front: :pip })
   expect season.brood.grubs_eaten() == 1 and season.parents[0].grubs == 2
   for _ in 0..1 + 8 { expect season.finish_beakful() == :pip }
@@ -204,7 +208,7 @@ test "a habit changes only as a feeding ends, if the chick called, and rises onl
 
 test "left alone for ten days, seed 2 has these grubs, and a visit finds these weights" {
   var season = Season(2)
-  season.pass(10 * 64)
+  season.pass_until(day_at(11, "05:00"))
   expect season.day() == 11 and calendar.time_of(season.now) == "05:00"
   expect Name.all.map(name => season.brood.chick(name).grubs) == [36, 51, 15, 24]
 
@@ -215,7 +219,7 @@ test "left alone for ten days, seed 2 has these grubs, and a visit finds these w
 
 test "it's too late to rope down just before the young fly" {
   var season = Season(1)
-  season.pass(28 * 64 - 12)
+  season.pass_until(day_at(28, "18:00"))
   season.play(:rope_down)
   expect season.rope == :stowed
 }
@@ -223,7 +227,7 @@ test "it's too late to rope down just before the young fly" {
 test "every grub has been eaten by the end of the season" (seed: Int, patch: Patch) {
   var season = Season(seed)
   season.play(:toggle(patch))
-  season.pass(28 * 64)
+  season.pass_until(season_ticks)
   expect Name.all.sum(name => season.brood.chick(name).grubs) == season.grubs_dug
 }
 
@@ -235,7 +239,7 @@ test "a player who never leaves the rope starves the brood, but still reaches th
     season.tick()
   }
 
-  expect season.notebook.visits.size == 28 * 64 / 12
+  expect season.notebook.visits.size == 149
   expect Name.all.all(name => 0 < season.brood.chick(name).condition() < 50)
 }
 
@@ -248,7 +252,7 @@ fn Season.pass_until_stone_has(edit self, feedings: Int) {
 
 fn on_day_11(placing: Placing) -> Season {
   var season = Season(2)
-  season.pass(10 * 64)
+  season.pass_until(day_at(11, "05:00"))
   expect season.brood.order == [:jago, :pip, :morwen, :tegen] and season.grubs() == [36, 51, 15, 24]
   season.visit(placing)
   season
@@ -263,13 +267,13 @@ test "behind the stone, Jago learns that noise doesn't pay" {
   expect season.date() == "day 12, 11:30" and season.grubs() == [40, 51, 23, 29]
   expect habit_of(season.brood.chick(:jago)) == 15
 
-  season.pass(28 * 64)
+  season.pass_until(season_ticks)
   expect season.grubs() == [76, 144, 78, 47]
 }
 
 test "the same visit without the stone ends as it always did" {
   var season = on_day_11(Placing { front: :tegen })
-  season.pass(28 * 64)
+  season.pass_until(season_ticks)
   expect season.grubs() == [104, 167, 41, 33]
 }
 
@@ -326,7 +330,7 @@ test "a chick stays behind the stone for eight whole beakfuls, after any that wa
 ) {
   var season = Season(seed)
   season.play(:toggle(patch))
-  season.pass(each(0, 1300) + Int(start))
+  season.pass_until(each(0, day_at(21, "10:00")) + Int(start))
   interrupted = season.parents.count(parent => parent.stage == :feeding)
   season.visit(Placing { stone: name })
   for left in reverse 1..=interrupted + 8 {

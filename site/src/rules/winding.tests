@@ -1,27 +1,38 @@
+import ./calendar { day_at }
 import ./diary { Diary, Entry }
 import ./placing { Placing }
 import ./season { Move, expect_same }
 
 test "a press goes back four hours, or to the start, and not from the start or the last morning" {
-  (now, expected) =
-    each<(Int, Tick?)>((0, none), (1, 0), (16, 0), (17, 1), (132, 116), (1791, 1775), (1792, none))
+  (now, expected) = each<(Int, Tick?)>(
+    (0, none),
+    (day_at(1, "05:15"), 0),
+    (day_at(1, "09:00"), 0),
+    (day_at(1, "09:15"), day_at(1, "05:15")),
+    (day_at(3, "06:00"), day_at(2, "18:00")),
+    (day_at(28, "20:45"), day_at(28, "16:45")),
+    (season_ticks, none),
+  )
 
   expect target(Diary { seed: 2, now }.replay()) == expected
 }
 
 test "a press goes back past a descent, but stops at a weighing" {
-  // The rope goes out at 100, reaches the nest at 106, and is in again at 112.
+  // The rope goes out at 14:00, reaches the nest at 15:30, and is in again at 17:00.
   (now, expected) = each<(Int, Tick?)>(
-    (100, 84),
-    (105, 89),
-    (106, none),
-    (107, 106),
-    (112, 106),
-    (122, 106),
-    (123, 107),
+    (day_at(2, "14:00"), day_at(2, "10:00")),
+    (day_at(2, "15:15"), day_at(2, "11:15")),
+    (day_at(2, "15:30"), none),
+    (day_at(2, "15:45"), day_at(2, "15:30")),
+    (day_at(2, "17:00"), day_at(2, "15:30")),
+    (day_at(2, "19:30"), day_at(2, "15:30")),
+    (day_at(2, "19:45"), day_at(2, "15:45")),
   )
 
-  visit = [Entry { at: 100, move: :rope_down }, Entry { at: 106, move: :put_back(Placing {}) }]
+  visit = [
+    Entry { at: day_at(2, "14:00"), move: :rope_down },
+    Entry { at: day_at(2, "15:30"), move: :put_back(Placing {}) },
+  ]
   entries = visit.filter(entry => entry.at <= now)
   expect target(Diary { seed: 2, now, entries }.replay()) == expected
 }

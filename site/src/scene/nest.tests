@@ -1,7 +1,7 @@
 import json
 import test_tabs { BrowserTab, becomes_true, css, wait }
 import ../playing { one_visit, open_game, open_saved, put_back, routine, with_stone }
-import ../rules/calendar
+import ../rules/calendar { day_at }
 import ../rules/names { Name }
 import ../rules/placing { Placing }
 
@@ -51,7 +51,9 @@ test "however a saved season is taken up, and wherever it stopped, no grub flies
   set_time_limit(120s)
 
   // These are as a grub is given, between two feedings, on the rope and at the nest.
-  saved = routine(until: each(5, 10, 131, 134))
+  saved = routine(
+    until: each(day_at(1, "06:15"), day_at(1, "07:30"), day_at(3, "05:45"), day_at(3, "06:30"))
+  )
   loading = each<Loading>(:reloaded, :heard, :found_on_saving)
   tab = open_game()
   tab.click("Begin")
@@ -70,7 +72,7 @@ test "however a saved season is taken up, and wherever it stopped, no grub flies
 }
 
 test "once a saved season is resumed, no grub flies until the next is handed over" {
-  tab = open_saved(routine(until: each(5, 7, 137)))
+  tab = open_saved(routine(until: each(day_at(1, "06:15"), day_at(1, "06:45"), day_at(3, "07:15"))))
   eaten = tab.texts(css(".eaten"))
   tab.click("Resume")
   expect becomes_true(5s, () => tab.count(css(".morsel")) > 0 or tab.texts(css(".eaten")) != eaten)
@@ -78,30 +80,30 @@ test "once a saved season is resumed, no grub flies until the next is handed ove
 }
 
 test "the stone's count drops as each feeding ends, from 8 to 1" {
-  (now, time, count) = each<(Int, Text, List<Text>)>(
-    (6, "06:30", ["8 feedings left"]),
-    (19, "09:45", ["8 feedings left"]),
-    (32, "13:00", ["8 feedings left"]),
-    (33, "13:15", ["7 feedings left"]),
-    (91, "11:45", ["2 feedings left"]),
-    (92, "12:00", ["1 feeding left"]),
-    (97, "13:15", ["1 feeding left"]),
-    (98, "13:30", []),
+  (day, time, count) = each<(Int, Text, List<Text>)>(
+    (1, "06:30", ["8 feedings left"]),
+    (1, "09:45", ["8 feedings left"]),
+    (1, "13:00", ["8 feedings left"]),
+    (1, "13:15", ["7 feedings left"]),
+    (2, "11:45", ["2 feedings left"]),
+    (2, "12:00", ["1 feeding left"]),
+    (2, "13:15", ["1 feeding left"]),
+    (2, "13:30", []),
   )
 
-  tab = open_saved(one_visit(Placing { stone: :tegen }, at: 0, until: now))
+  tab = open_saved(one_visit(Placing { stone: :tegen }, at: 0, until: day_at(day, time)))
   expect tab.is_visible(time) and tab.texts(css(".stone-count")) == count
   expect tab.count(css(".nest .stone")) == 1
 }
 
 test "a screen reader is told who is behind the stone" {
-  tab = open_saved(with_stone(until: 650))
+  tab = open_saved(with_stone(until: day_at(11, "07:30")))
   expect tab.attribute(css(".nest svg"), "aria-label")
     == "The nest, through a telescope. Jago has 8 feedings left behind the stone."
 }
 
 test "a grub that's won from behind the stone flies there" {
-  tab = open_saved(one_visit(Placing { stone: :tegen }, at: 0, until: 6))
+  tab = open_saved(one_visit(Placing { stone: :tegen }, at: 0, until: day_at(1, "06:30")))
   tab.click("Resume")
   expect becomes_true(25s, () => tab.texts(css(".eaten"))[2] == "1 grub")
   expect tab.count(css(".stone-count")) == 1
@@ -110,7 +112,10 @@ test "a grub that's won from behind the stone flies there" {
 }
 
 test "the smallest chick and the biggest both show a gape above the stone, and a name below it" {
-  (name, at, until) = each<(Name, Int, Int)>((:pip, 0, 13), (:jago, 1600, 1620))
+  (name, at, until) = each<(Name, Int, Int)>(
+    (:pip, 0, day_at(1, "08:15")),
+    (:jago, day_at(26, "05:00"), day_at(26, "10:00")),
+  )
   tab = open_saved(one_visit(Placing { stone: name }, at, until))
   tab.set_reduced_motion(true)
   stone = tab.bounding_box(css(".nest .stone"))
