@@ -3,9 +3,9 @@ import json
 import test_tabs { BrowserTab, css, open_blank_tab, open_tab, wait }
 import ./rules/calendar { day_at, season_ticks }
 import ./rules/clifftop { Patch }
-import ./rules/diary { Diary, Entry }
+import ./rules/diary { Diary, Entry, visit_at }
+import ./rules/names { Name }
 import ./rules/placing { Placing }
-import ./rules/rope { climb_ticks }
 import ./scene/point { Point }
 
 // At four frames a second, each frame is one tick at the slowest speed.
@@ -33,13 +33,9 @@ pub const at_nest = Diary {
   entries: [Entry { at: day_at(11, "05:00"), move: :rope_down }],
 }
 
-// Seed 2, with one visit, for which the player ropes down at `at`.
+// Seed 2, with one visit.
 pub fn one_visit(placing: Placing, at: Int, until: Int) -> Diary {
-  entries = [
-    Entry { at, move: :rope_down },
-    Entry { at: at + climb_ticks, move: :put_back(placing) },
-  ]
-  Diary { seed: 2, now: until, entries }
+  Diary { seed: 2, now: until, entries: visit_at(at, placing) }
 }
 
 // The visit of `at_nest`, at which Tegen was then put in front and Jago behind the stone.
@@ -47,16 +43,15 @@ pub fn with_stone(until: Int) -> Diary {
   one_visit(Placing { front: :tegen, stone: :jago }, at: day_at(11, "05:00"), until: until)
 }
 
-// A season in which the player opens the next patch each day, and lifts Pip every third day.
+// A season in which the player opens the next patch each day, and ropes down every third day to put
+// Pip in front.
 pub fn routine(until: Int) -> Diary {
   patches: [Patch; 5] = [:cow_pasture, :dunes, :old_wall, :ant_bank, :sheep_walk]
   var entries = List<Entry>()
   for day in 1..=28 {
-    entries.push(Entry { at: day_at(day, "05:00"), move: :toggle(patches[(day - 1) % 5]) })
-    if day % 3 == 0 {
-      entries.push(Entry { at: day_at(day, "05:00"), move: :rope_down })
-      entries.push(Entry { at: day_at(day, "06:30"), move: :leave_nest(:pip) })
-    }
+    dawn = day_at(day, "05:00")
+    entries.push(Entry { at: dawn, move: :toggle(patches[(day - 1) % 5]) })
+    if day % 3 == 0 { entries += visit_at(dawn, Placing { front: :pip }) }
   }
 
   Diary { seed: 2, now: until, entries: entries.filter(entry => entry.at <= until) }
@@ -90,6 +85,11 @@ pub fn shown_and_saved(tab: BrowserTab) -> (Text, Text?) {
 }
 
 pub fn time_in(tab: BrowserTab) -> Text { tab.texts(css(".time"))[0] }
+
+// Each chick's tags on the Weights tab, in the order of the columns.
+pub fn weights_tags(tab: BrowserTab) -> List<Text> {
+  Name.all.map(name => tab.texts(css(".records td:nth-child({Int(name) + 2}) mark")).join(", "))
+}
 
 // Where a control is now, for a click that may come after it has gone.
 pub fn middle_of(tab: BrowserTab, target: Str) -> Point {

@@ -1,8 +1,9 @@
 import test_tabs { BrowserTab, becomes_true, css, role, wait }
 import ../playing { climb_down, open_game, open_saved, routine }
 import ../rules/calendar { day_at }
-import ../rules/diary { Diary, Entry }
-import ../rules/rope { climb_ticks, visit_ticks }
+import ../rules/diary { Diary, visit_at }
+import ../rules/placing { Placing }
+import ../rules/rope { visit_ticks }
 
 test "the charts have no dots without a visit, and four more for each one" with test_tabs {
   tab = open_game()
@@ -194,8 +195,7 @@ test "both charts draw and label the mark for crossing" with test_tabs {
 fn starved_until_scale_starts_at(low: Int) -> Diary {
   var diary = Diary { seed: 2 }
   while honesty_plot(diary.replay().notebook.visits).x.low != low {
-    diary.entries.push(Entry { at: diary.now, move: :rope_down })
-    diary.entries.push(Entry { at: diary.now + climb_ticks, move: :leave_nest(none) })
+    diary.entries += visit_at(diary.now, Placing {})
     diary.now += visit_ticks
   }
 

@@ -4,7 +4,7 @@ import ../playing {
   with_stone,
 }
 import ../rules/calendar { day_at, season_ticks }
-import ../rules/diary { Diary }
+import ../rules/diary { Diary, visit_at }
 import ../rules/placing { Placing }
 import ../rules/season { true_brood }
 
@@ -130,10 +130,10 @@ test "only Jago's card speaks of the stone, and not until it has landed" {
 }
 
 test "a card counts every visit that put its chick behind the stone" {
-  var diary = Diary { ..last_morning, suspect: :jago, flown: 4 }
-  for edit entry in diary.entries {
-    stone: Name = if entry.at < day_at(7, "05:00") { :morwen } else { :tegen }
-    if entry.move is :leave_nest(_) { entry.move = :put_back(Placing { front: :pip, stone }) }
+  var diary = Diary { seed: 2, now: season_ticks, suspect: :jago, flown: 4 }
+  for day in 3..=27 by 3 {
+    stone: Name = if day <= 6 { :morwen } else { :tegen }
+    diary.entries += visit_at(day_at(day, "05:00"), Placing { front: :pip, stone })
   }
 
   expect open_saved(diary).texts(css(".stone-visits"))

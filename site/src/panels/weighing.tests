@@ -5,7 +5,7 @@ import ../playing {
   saved_diary, with_stone,
 }
 import ../rules/calendar { day_at }
-import ../rules/diary { Diary, Entry }
+import ../rules/diary { Diary, Entry, visit_at }
 
 with test_tabs
 
@@ -175,11 +175,8 @@ test "a late tap on a patch doesn't end the visit, or choose a chick" {
 const late_visit = Diary {
   seed: 2,
   now: day_at(21, "14:30"),
-  entries: [
-    Entry { at: day_at(21, "10:00"), move: :rope_down },
-    Entry { at: day_at(21, "11:30"), move: :put_back(Placing { stone: :morwen }) },
-    Entry { at: day_at(21, "13:00"), move: :rope_down },
-  ],
+  entries: visit_at(day_at(21, "10:00"), Placing { stone: :morwen })
+    + [Entry { at: day_at(21, "13:00"), move: :rope_down }],
 }
 
 test "a phone of 390 by 800 shows all four chicks' figures and buttons without scrolling" {

@@ -1,5 +1,6 @@
 import ./calendar { day_at }
-import ./diary { Diary, Entry }
+import ./diary { Diary, Entry, visit_at }
+import ./placing { Placing }
 
 fn advice_at(now: Int, entries: List<Entry>) -> Text {
   for_now(Diary { seed: 2, now, entries }.replay())
@@ -23,7 +24,6 @@ test "a chick that has gone quiet is pointed out, but not just after a visit" {
   var diary = Diary { seed: 2, now: day_at(11, "05:00"), entries: [second_patch] }
   expect about_visits(diary.replay()) is some(advice) and advice.contains("has gone quiet")
 
-  diary.entries.push(Entry { at: day_at(10, "05:00"), move: :rope_down })
-  diary.entries.push(Entry { at: day_at(10, "06:30"), move: :leave_nest(none) })
+  diary.entries += visit_at(day_at(10, "05:00"), Placing {})
   expect about_visits(diary.replay()) is none
 }

@@ -1,8 +1,13 @@
 import ./calendar { day_at, season_ticks }
-import ./clifftop { Patch }
 import ./flight
 import ./placing { Placing }
+import ./rope { climb_ticks }
 import ./season { expect_same }
+
+// The two moves of a visit, for which the player ropes down at this time.
+pub fn visit_at(at: Tick, placing: Placing) -> List<Entry> {
+  [Entry { at, move: :rope_down }, Entry { at: at + climb_ticks, move: :put_back(placing) }]
+}
 
 test "a diary replays to the very season that was played" (seed: Int, steps: List<(Move, u8)>) {
   var season = Season(seed), diary = Diary { seed }
@@ -40,33 +45,6 @@ test "any diary can be played to the end, even with its entries out of order" (
   flights = flight.of_season(season) else panic("the season is over")
   expect flights.sum(flown => flown.grubs) == season.grubs_dug
   expect season.notebook.visits.size <= entries.count(entry => entry.move == :rope_down)
-}
-
-// A whole season's save in the words that the page used before there was a stone. It visits at all
-// hours, and lifts each chick or none.
-fn save_without_stone(seed: Int) -> Text {
-  lifts = ["null", `"morwen"`, `"jago"`, `"tegen"`, `"pip"`]
-  var entries = List<Text>()
-  for visit in 0..16 {
-    at = visit * (61 + seed)
-    patch = Patch.all[(visit + seed) % 5]
-    entries.push("\{\"at\":{at},\"move\":\{\"toggle\":\"{patch.name}\"}}")
-    entries.push("\{\"at\":{at},\"move\":\"rope_down\"}")
-    entries.push("\{\"at\":{at + 6},\"move\":\{\"leave_nest\":{lifts[visit * seed % 5]}}}")
-  }
-
-  "\{\"seed\":{seed},\"now\":{season_ticks},\"entries\":[{entries.join(",")}]}"
-}
-
-test "forty seasons that never use the stone end just as they did before there was one" {
-  seasons = List.filled_by(40, seed => json.decode<Diary>(save_without_stone(seed)).replay())
-  expect seasons.all(season => season.is_over() and season.notebook.visits.size == 16)
-
-  // These totals were taken from the program as it was then. The weights are in milligrams.
-  expect Name.all.map(name => seasons.sum(season => season.brood.chick(name).grubs))
-    == [4260, 3638, 3834, 3191]
-  expect Name.all.map(name => seasons.sum(season => season.brood.chick(name).true_weight()))
-    == [10_194_756, 9_690_516, 9_733_987, 8_902_511]
 }
 
 test "a save that gives one chick both places can't be read" {

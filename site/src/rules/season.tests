@@ -59,7 +59,7 @@ fn tick_of_next_grub(take season: Season) -> Int? {
   eaten = season.brood.grubs_eaten()
   while season.brood.grubs_eaten() == eaten {
     if season.is_over() { return none }
-    season.play(:leave_nest(none))
+    season.play(:put_back(Placing {}))
     season.tick()
   }
 
@@ -106,13 +106,13 @@ test "the chicks are weighed once, on reaching the nest, where the clock stops" 
   season.play(:rope_down)
   season.pass_until(day_at(1, "06:15"))
   season.play(:rope_down)
-  season.play(:leave_nest(:pip))
+  season.play(:put_back(Placing { front: :pip }))
   expect season.notebook.visits.is_empty() and season.brood.order[0] != :pip
 
   season.pass(50)
   expect season.now == day_at(1, "06:30")
   expect season.notebook.visits.map(visit => visit.at) == [season.now]
-  season.play(:leave_nest(:pip))
+  season.play(:put_back(Placing { front: :pip }))
   expect season.brood.order[0] == :pip
 }
 
@@ -235,7 +235,7 @@ test "a player who never leaves the rope starves the brood, but still reaches th
   var season = Season(1)
   while not season.is_over() {
     season.play(:rope_down)
-    season.play(:leave_nest(none))
+    season.play(:put_back(Placing {}))
     season.tick()
   }
 

@@ -1,5 +1,5 @@
 import ./calendar { day_at }
-import ./diary { Diary, Entry }
+import ./diary { Diary, Entry, visit_at }
 import ./placing { Placing }
 import ./season { Move, expect_same }
 
@@ -29,11 +29,7 @@ test "a press goes back past a descent, but stops at a weighing" {
     (day_at(2, "19:45"), day_at(2, "15:45")),
   )
 
-  visit = [
-    Entry { at: day_at(2, "14:00"), move: :rope_down },
-    Entry { at: day_at(2, "15:30"), move: :put_back(Placing {}) },
-  ]
-  entries = visit.filter(entry => entry.at <= now)
+  entries = visit_at(day_at(2, "14:00"), Placing {}).filter(entry => entry.at <= now)
   expect target(Diary { seed: 2, now, entries }.replay()) == expected
 }
 
