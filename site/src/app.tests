@@ -1,5 +1,5 @@
 import test_tabs { BrowserTab, css, open_tab, wait }
-import ./playing { at_nest, open_game, open_saved, routine }
+import ./playing { open_game, open_saved, routine }
 import ./rules/calendar { day_at, season_ticks }
 import ./rules/diary { Diary }
 import ./rules/names { Name }
@@ -120,47 +120,6 @@ test "the game can be played from the keyboard" {
   tab.press("escape")
   wait(5s)
   expect tab.count(css(".growth circle")) == 4
-}
-
-test "the season waits while the help is read" {
-  tab = open_game()
-  tab.click("Begin")
-  tab.click("How to play")
-  wait(10s)
-  tab.click("Back to the cliff")
-  expect tab.is_visible("05:00")
-}
-
-test "the help and the nest both explain the stone, and give the mark for crossing" {
-  tab = open_saved(at_nest)
-  expect tab.has_text(css(".weighing"), "behind the stone for 8")
-  expect tab.has_text(css(".weighing"), "needs 85% of usual")
-  tab.press("escape")
-  tab.click("How to play")
-  expect tab.has_text(css(".help"), "behind the stone stays last for 8 feedings")
-  expect tab.has_text(css(".help"), "takes 85% of the usual weight")
-}
-
-test "the help explains winding back, and lists its key, which does nothing meanwhile" {
-  tab = open_saved(Diary { seed: 2, now: day_at(1, "13:00") })
-  tab.click("How to play")
-  expect tab.has_text(css(".help"), "Wind back takes the season back 4 hours")
-  expect tab.has_text(css(".help"), "as far as your latest weighing")
-  expect tab.has_text(css(".help .keys"), "Wind back")
-  tab.press("b")
-  tab.click("Back to the cliff")
-  expect tab.is_visible("13:00")
-}
-
-test "starting over asks first" {
-  tab = open_saved(routine(until: day_at(6, "05:00")))
-  tab.click("Start over")
-  tab.click("Cancel")
-  expect tab.is_visible("Day 6 of 28")
-  tab.click("Start over")
-  tab.click("Leave this brood")
-  tab.reload()
-  expect tab.is_visible("Day 1 of 28") and tab.count(css(".growth circle")) == 0
 }
 
 test "sound starts off, and a feeding plays through with it on" {

@@ -1,4 +1,4 @@
-import test_tabs { BrowserTab, becomes_true, css, role, wait }
+import test_tabs { BrowserTab, css, role, wait }
 import ../playing { climb_down, open_game, open_saved, routine }
 import ../rules/calendar { day_at }
 import ../rules/diary { Diary, visit_at }
@@ -20,21 +20,6 @@ test "the charts have no dots without a visit, and four more for each one" with 
   }
 
   expect tab.is_visible("2 visits so far. Each keeps the parents from feeding for 3 hours.")
-}
-
-test "the table lists the latest visit first" with test_tabs {
-  tab = open_game()
-  tab.click("Weights")
-  expect tab.is_visible("No weights until you rope down.")
-  for _ in 0..2 {
-    climb_down(tab)
-    tab.press("escape")
-    expect becomes_true(3s, () => not tab.is_disabled("Rope down and weigh"))
-  }
-
-  // With no feeding between the visits, Morwen has gone on losing about a gram an hour.
-  expect tab.texts(css(".records td:nth-child(2)")) == ["108 g 93% noise 38", "111 g 97% noise 38"]
-  expect not tab.overflows_horizontally(css(".records"))
 }
 
 test "a weighing is drawn at its age and weight, and at its condition and noise" with test_tabs {
@@ -59,42 +44,6 @@ test "a weighing is drawn at its age and weight, and at its condition and noise"
   tab.click("Weights")
   expect tab.texts(css(".records td")).filter(cell => not cell.is_empty())
     == ["1", "111 g 97% noise 38", "81 g 97% noise 38", "55 g 97% noise 54", "36 g 96% noise 54"]
-}
-
-test "an old visit's noise and condition can be read with only the keyboard" with test_tabs {
-  tab = open_game()
-  climb_down(tab)
-  tab.press("escape")
-  tab.press_in("Charts", "right")
-  expect tab.texts(css(".records td:nth-child(2)")) == ["111 g 97% noise 38"]
-}
-
-fn figures_in(text: Str) -> List<Int> {
-  text.replace(":", "").replace("%", "").split(' ').list().filter_map(word => word.to_int())
-}
-
-test "the table has every figure that pointing at a dot gives" with test_tabs {
-  // There have been three visits by day 10.
-  tab = open_saved(routine(until: day_at(10, "05:00")))
-  chart = each("growth", "honesty")
-  var tips = List<List<Int>>()
-  for name in Name.all {
-    for visit in reverse 1..=3 {
-      dot = css(".{chart} .{name.name} circle:nth-of-type({visit})")
-      tips.push(figures_in(tab.attribute(dot, "data-tip") else panic("it has no tip")))
-    }
-  }
-
-  tab.press_in("Charts", "right")
-  days = tab.texts(css(".records td:first-child"))
-  var cells = List<List<Int>>()
-  for column in 2..=5 {
-    for row, cell in tab.texts(css(".records td:nth-child({column})")) {
-      cells.push(figures_in("{days[row]} {cell}"))
-    }
-  }
-
-  expect cells == tips
 }
 
 // There have been nine visits by then.

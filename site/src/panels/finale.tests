@@ -72,16 +72,6 @@ test "a late tap on Pause doesn't name a suspect" {
   expect saved_diary(tab).suspect == :jago
 }
 
-test "trying again keeps the brood, and a new brood doesn't" {
-  (button, yes) = each(("Try again", "Back to day 1"), ("New brood", "Leave this brood"))
-  tab = open_saved(Diary { ..last_morning, suspect: :pip, flown: 4 })
-  tab.click(button)
-  tab.click(yes)
-  expect tab.is_visible("Begin") and tab.count(css(".growth circle")) == 0
-  expect tab.is_visible("Day 1 of 28") and tab.is_visible("05:00")
-  expect (saved_diary(tab).seed == 2) == (button == "Try again")
-}
-
 fn shows_result(tab: BrowserTab) -> Bool {
   tab.texts(css(".outcome > *"))
     == ["Two of the four crossed the water.", "They flew 955 m in all, on 345 grubs."]

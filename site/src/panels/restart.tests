@@ -1,6 +1,8 @@
 import test_tabs { css, wait }
-import ../playing { middle_of, open_saved, press_at, shown_and_saved }
-import ../rules/calendar { season_ticks }
+import ../playing {
+  last_morning, middle_of, open_saved, press_at, routine, saved_diary, shown_and_saved,
+}
+import ../rules/calendar { day_at, season_ticks }
 import ../rules/diary { Diary }
 import ../scene/point { Point }
 
@@ -64,4 +66,25 @@ test "on any screen, clicking on and on in one spot never says yes to losing the
       wait(600ms)
     }
   }
+}
+
+test "starting over asks first" {
+  tab = open_saved(routine(until: day_at(6, "05:00")))
+  tab.click("Start over")
+  tab.click("Cancel")
+  expect tab.is_visible("Day 6 of 28")
+  tab.click("Start over")
+  tab.click("Leave this brood")
+  tab.reload()
+  expect tab.is_visible("Day 1 of 28") and tab.count(css(".growth circle")) == 0
+}
+
+test "trying again keeps the brood, and a new brood doesn't" {
+  (button, yes) = each(("Try again", "Back to day 1"), ("New brood", "Leave this brood"))
+  tab = open_saved(Diary { ..last_morning, suspect: :pip, flown: 4 })
+  tab.click(button)
+  tab.click(yes)
+  expect tab.is_visible("Begin") and tab.count(css(".growth circle")) == 0
+  expect tab.is_visible("Day 1 of 28") and tab.is_visible("05:00")
+  expect (saved_diary(tab).seed == 2) == (button == "Try again")
 }

@@ -1,11 +1,12 @@
+// Winding back on the page, by its button and its key. rules/winding.tests has the rule itself.
 import test_tabs { BrowserTab, becomes_true, css, wait }
-import ../playing {
+import ./playing {
   at_nest, open_game, open_on_phone, open_saved, put_back, saved_diary, shown_and_saved, time_in,
   with_stone,
 }
-import ../rules/calendar { day_at }
-import ../rules/diary { Diary, Entry }
-import ../rules/sighting
+import ./rules/calendar { day_at, season_ticks }
+import ./rules/diary { Diary, Entry }
+import ./rules/sighting
 
 with test_tabs
 
