@@ -84,6 +84,26 @@ test "Begin in a second window pauses the first" {
   expect second.is_visible("Pause") and time_in(second) == "08:00" and first.is_visible("Resume")
 }
 
+test "the speed, the sound and the notebook leave another window running, but Start over doesn't" {
+  set_time_limit(120s)
+  first = open_saved(Diary { seed: 2, now: day_at(1, "12:00") })
+  second = open_game()
+  first.click("2×")
+  first.click("Resume")
+  wait(1s)
+  for button in ["4×", "Sound", "Weights"] { second.click(button) }
+
+  wait(2.3s)
+  expect first.is_visible("Pause") and time_in(second) == "18:00"
+
+  second.click("Start over")
+  second.click("Cancel")
+  for delay in [0s, 3s] {
+    wait(delay)
+    for tab in [first, second] { expect tab.is_visible("Resume") and time_in(tab) == "18:00" }
+  }
+}
+
 type Use = play_or_pause | open_patch | wind_back | read_help
 
 // Most of the turns should find a clock running.

@@ -2,10 +2,11 @@
 // longer makes that move, but has to go on reading it.
 import json
 import test_tabs { css }
-import ./playing { open_game, weights_tags }
+import ./playing { climb_down, open_game, put_back, saved_diary, weights_tags }
 import ./rules/calendar { season_ticks }
 import ./rules/clifftop { Patch }
 import ./rules/diary { Diary }
+import ./rules/flight
 import ./rules/names { Name }
 import ./rules/placing { Placing }
 import ./rules/season { Move, Season, expect_same, true_brood }
@@ -68,4 +69,28 @@ test "a save from before there was a stone ends the same, and says who was put i
   expect not tab.has_text(css(".cards"), "stone")
   tab.click("Weights")
   expect weights_tags(tab) == ["", "", "Tegen in front", ""]
+}
+
+test "an old save can be played on with the stone" with test_tabs {
+  tab = open_game()
+  tab.store(
+    :local,
+    "season",
+    `{"seed":2,"now":704,"entries":[{"at":640,"move":"rope_down"},{"at":646,"move":{"leave_nest":"tegen"}}]}`,
+  )
+  expect tab.is_visible("Day 12 of 28") and tab.is_visible("05:00")
+  climb_down(tab)
+  expect tab.texts(css(".grams")) == ["229 g", "245 g", "172 g", "159 g"]
+
+  put_back(tab, ["Pip in front", "Jago behind the stone"])
+  tab.reload()
+  tab.click("Weights")
+  expect tab.texts(css(".records td:first-child")) == ["12", "11"]
+  expect tab.texts(css(".records mark"))
+    == ["Jago behind the stone", "Pip in front", "Tegen in front"]
+
+  flights = flight.of_season(Diary { ..saved_diary(tab), now: season_ticks }.replay())
+    else panic("the season is over")
+  expect flights.map(flight => flight.grubs) == [98, 133, 39, 71]
+  expect flights.sum(flight => flight.meters) == 1008
 }

@@ -26,6 +26,13 @@ pub fn put_back(tab: BrowserTab, choices: [Str]) {
   tab.click("Put them back as chosen")
 }
 
+pub fn let_all_fly(tab: BrowserTab) {
+  for name in Name.all {
+    tab.click("Let {name.label} fly")
+    wait(6s)
+  }
+}
+
 // Seed 2, left alone until the player reaches the nest on day 11.
 pub const at_nest = Diary {
   seed: 2,
@@ -43,15 +50,15 @@ pub fn with_stone(until: Int) -> Diary {
   one_visit(Placing { front: :tegen, stone: :jago }, at: day_at(11, "05:00"), until: until)
 }
 
-// A season in which the player opens the next patch each day, and ropes down every third day to put
-// Pip in front.
-pub fn routine(until: Int) -> Diary {
+// A season in which the player opens the next patch each day. If they visit, it's every third day,
+// to put Pip in front.
+pub fn routine(until: Int, has_visits: Bool = true) -> Diary {
   patches: [Patch; 5] = [:cow_pasture, :dunes, :old_wall, :ant_bank, :sheep_walk]
   var entries = List<Entry>()
   for day in 1..=28 {
     dawn = day_at(day, "05:00")
     entries.push(Entry { at: dawn, move: :toggle(patches[(day - 1) % 5]) })
-    if day % 3 == 0 { entries += visit_at(dawn, Placing { front: :pip }) }
+    if has_visits and day % 3 == 0 { entries += visit_at(dawn, Placing { front: :pip }) }
   }
 
   Diary { seed: 2, now: until, entries: entries.filter(entry => entry.at <= until) }
@@ -83,6 +90,8 @@ pub fn saved_diary(tab: BrowserTab) -> Diary {
 pub fn shown_and_saved(tab: BrowserTab) -> (Text, Text?) {
   (tab.screen(), tab.stored(:local, "season"))
 }
+
+pub fn narration(tab: BrowserTab) -> Text { tab.texts(css(".narrator p"))[0] }
 
 pub fn time_in(tab: BrowserTab) -> Text { tab.texts(css(".time"))[0] }
 

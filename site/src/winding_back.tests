@@ -1,8 +1,8 @@
 // Winding back on the page, by its button and its key. rules/winding.tests has the rule itself.
 import test_tabs { BrowserTab, becomes_true, css, wait }
 import ./playing {
-  at_nest, open_game, open_on_phone, open_saved, put_back, saved_diary, shown_and_saved, time_in,
-  with_stone,
+  at_nest, let_all_fly, open_game, open_on_phone, open_saved, put_back, saved_diary,
+  shown_and_saved, time_in, with_stone,
 }
 import ./rules/calendar { day_at, season_ticks }
 import ./rules/diary { Diary, Entry }
@@ -35,11 +35,7 @@ fn play_to_the_end(tab: BrowserTab) -> List<Int> {
   tab.click("Resume")
   wait(115s)
   tab.click("Jago")
-  for name in ["Morwen", "Jago", "Tegen", "Pip"] {
-    tab.click("Let {name} fly")
-    wait(6s)
-  }
-
+  let_all_fly(tab)
   tab.texts(css(".truth")).filter_map(truth => truth.split(' ').list()[1].to_int())
 }
 

@@ -1,16 +1,17 @@
 import test_tabs { BrowserTab, becomes_true, css, wait }
 import ../playing {
-  Pointer, last_morning, middle_of, open_on_phone, open_saved, press_at, routine, saved_diary,
-  with_stone,
+  Pointer, last_morning, let_all_fly, middle_of, narration, open_on_phone, open_saved, press_at,
+  routine, saved_diary, with_stone,
 }
 import ../rules/calendar { day_at, season_ticks }
 import ../rules/diary { Diary, visit_at }
 import ../rules/placing { Placing }
+import ../rules/rope { visit_ticks }
 import ../rules/season { true_brood }
 
 with test_tabs
 
-fn narration(tab: BrowserTab) -> Text { tab.texts(css(".narrator p"))[0] }
+fn outcome(tab: BrowserTab) -> List<Text> { tab.texts(css(".outcome > *")) }
 
 test "the season ends with a flight for each youngster, and the truth about it" {
   tab = open_saved(routine(until: day_at(28, "20:00")))
@@ -53,6 +54,47 @@ test "a wrong guess is corrected, and a reload doesn't give another" {
   expect narration(tab).ends_with("The biggest bluffer was Jago, and not Pip.")
 }
 
+test "in a tie for the biggest bluffer, either name is right" {
+  (suspect, verdict) = each<(Text, Text)>(
+    ("Pip", "You were right: Pip was the biggest bluffer."),
+    ("Jago", "You were right: Jago was the biggest bluffer."),
+    ("Morwen", "The biggest bluffer was Jago, and not Morwen."),
+  )
+
+  tab = open_saved(Diary { seed: 25, now: season_ticks })
+  tab.click(suspect)
+  let_all_fly(tab)
+  for name in [Name.jago, Name.pip] {
+    expect tab.texts(css(".truth"))[Int(name)].contains("average bluff was 8 above")
+  }
+
+  expect narration(tab).ends_with(verdict)
+}
+
+fn open_after_flights(diary: Diary) -> BrowserTab {
+  open_saved(Diary { ..diary, now: season_ticks, suspect: :jago, flown: 4 })
+}
+
+test "with no moves, only one of seed 3's brood crosses" {
+  expect outcome(open_after_flights(Diary { seed: 3 }))
+    == ["Only one crossed the water.", "They flew 714 m in all, on 323 grubs."]
+}
+
+test "with the patches opened in turn and no visits, all four cross" {
+  expect outcome(open_after_flights(routine(until: season_ticks, has_visits: false)))
+    == ["All four crossed the water!", "They flew 1,252 m in all, on 475 grubs."]
+}
+
+test "after the most visits that a season can hold, every dot is drawn, and nobody crosses" {
+  var diary = Diary { seed: 2 }
+  for visit in 0..149 { diary.entries += visit_at(visit * visit_ticks, Placing {}) }
+
+  tab = open_after_flights(diary)
+  expect tab.count(css(".growth circle")) == 596 and tab.count(css(".honesty circle")) == 596
+  expect outcome(tab)
+    == ["None crossed the water. It was a hard season.", "They flew 21 m in all, on 3 grubs."]
+}
+
 test "a late tap on Pause doesn't name a suspect" {
   set_time_limit(120s)
   tab = open_on_phone(Diary { seed: 2, now: day_at(28, "17:00") }, width: 390)
@@ -72,11 +114,6 @@ test "a late tap on Pause doesn't name a suspect" {
   expect saved_diary(tab).suspect == :jago
 }
 
-fn shows_result(tab: BrowserTab) -> Bool {
-  tab.texts(css(".outcome > *"))
-    == ["Two of the four crossed the water.", "They flew 955 m in all, on 345 grubs."]
-}
-
 test "clicking on and on through the last flight doesn't erase the result" {
   set_time_limit(120s)
   diary = Diary { seed: 2, now: season_ticks, suspect: :jago, flown: 3 }
@@ -90,9 +127,13 @@ test "clicking on and on through the last flight doesn't erase the result" {
   }
 
   if tab.is_visible("Cancel") { tab.click("Cancel") }
-  expect shows_result(tab)
+  expected: List<Text> = [
+    "Two of the four crossed the water.",
+    "They flew 955 m in all, on 345 grubs.",
+  ]
+  expect outcome(tab) == expected
   tab.reload()
-  expect shows_result(tab)
+  expect outcome(tab) == expected
 }
 
 test "a flight that's in the air when another tab starts over doesn't count in the new season" {

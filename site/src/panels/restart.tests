@@ -1,6 +1,7 @@
-import test_tabs { css, wait }
+import test_tabs { becomes_true, css, wait }
 import ../playing {
-  last_morning, middle_of, open_saved, press_at, routine, saved_diary, shown_and_saved,
+  last_morning, middle_of, open_game, open_saved, press_at, routine, saved_diary, shown_and_saved,
+  time_in,
 }
 import ../rules/calendar { day_at, season_ticks }
 import ../rules/diary { Diary }
@@ -87,4 +88,19 @@ test "trying again keeps the brood, and a new brood doesn't" {
   expect tab.is_visible("Begin") and tab.count(css(".growth circle")) == 0
   expect tab.is_visible("Day 1 of 28") and tab.is_visible("05:00")
   expect (saved_diary(tab).seed == 2) == (button == "Try again")
+}
+
+test "a late yes replaces the season that another window has played on" {
+  first = open_saved(Diary { seed: 2, now: day_at(1, "12:00") })
+  second = open_game()
+  first.click("Start over")
+  second.click("Resume")
+  expect becomes_true(4s, () => time_in(second) == "15:15")
+
+  first.click("Leave this brood")
+  wait(1s)
+  expect saved_diary(first).seed != 2
+  for tab in [first, second] {
+    expect tab.is_visible("Day 1 of 28") and time_in(tab) == "05:00" and tab.is_visible("Begin")
+  }
 }
