@@ -1,4 +1,4 @@
-main { display: grid; gap: 0.75rem; margin: 0 auto; padding: 0.75rem min(1.25rem, 3vw) 1.25rem; }
+.game { display: grid; gap: 0.75rem; margin: 0 auto; padding: 0.75rem min(1.25rem, 3vw) 1.25rem; }
 
 .stage { position: relative; display: grid; gap: 0.5rem; container-type: inline-size; }
 
@@ -13,9 +13,9 @@ main { display: grid; gap: 0.75rem; margin: 0 auto; padding: 0.75rem min(1.25rem
 
 /* The picture is kept narrow enough for the whole game to fit the window's height. */
 @media (min-width: 68rem) {
-  main { max-width: max(68rem, (100dvh - 14.5rem) * 1.61 + 27rem); }
+  .page { max-width: max(68rem, (100dvh - 14.5rem) * 1.61 + 27rem); }
   .desk { grid-template-columns: minmax(0, 1fr) max(23.5rem, 28%); }
 }
 
 /* A dot's tip lies over its neighbors, and mustn't keep the pointer from them. */
-main:has(:global(figure:hover)) :global(.tip) { pointer-events: none; }
+.game:has(:global(figure:hover)) :global(.tip) { pointer-events: none; }

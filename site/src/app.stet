@@ -26,11 +26,7 @@ claim never uses Storage.set except [game.save, game.take_over]
 claim before game.start(_) { dialog.confirm returned true }
 
 view Page() {
-  <main
-    class.paused={not game.is_playing}
-    on.keydown={keys.press(event)}
-    on.pointerdown={clicks.note_press(event)}
-  >
+  <clicks.Main class="game" class.paused={not game.is_playing} on.keydown={keys.press(event)}>
     <Masthead/>
     <div class="desk">
       <div class="outdoors">
@@ -50,7 +46,7 @@ view Page() {
     <restart.Question/>
     <toasts.ToastList/>
     <tooltips.Tooltips popup_class="tip"/>
-  </main>
+  </clicks.Main>
 }
 
 view Stage() {

@@ -1,6 +1,6 @@
 // The season that's being played, the clock that drives it, and the diary in which it's saved.
-import browser
 import storage
+import ./clicks
 import ./rules/calendar { ticks_per_hour }
 import ./rules/diary { Diary, Entry }
 import ./rules/names { Name }
@@ -31,10 +31,6 @@ pub var pace = Pace.steady
 
 // How far the clock is toward the next tick, from 0 to 1. Only the animation uses it.
 pub var between_ticks = 0.0
-
-// When a running clock last brought the nest or the last morning, in the milliseconds that events
-// are stamped with. A season that opens there wasn't interrupted.
-pub var interrupted_at: F64? = none
 
 pub live visits = @season.notebook.visits
 pub live can_wind_back = winding.target(@season) is not none
@@ -135,7 +131,7 @@ fn catch_up() {
 }
 
 fn note_interruption() {
-  if not @season.is_running() { @interrupted_at = window.performance.now() }
+  if not @season.is_running() { clicks.begin_wait() }
 }
 
 fn load() {

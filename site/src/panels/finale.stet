@@ -67,12 +67,7 @@ pub view Finale(flights: [Flight]) {
   } else {
     <Narrator says="It's time to fly. But first, look at your charts. Who was the biggest bluffer?">
       for name in Name.all {
-        <button
-          on.mousedown={clicks.keep_focus(event)}
-          on.click={if clicks.is_meant(event) { game.accuse(name) }}
-        >
-          {name.label}
-        </button>
+        <clicks.Button on.click={game.accuse(name)}>{name.label}</clicks.Button>
       }
     </Narrator>
   }

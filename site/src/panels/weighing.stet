@@ -1,5 +1,4 @@
 // At the nest: the weights, and the choice of whom to put back at the front and behind the stone.
-import widgets/dialog
 import ../clicks
 import ../game
 import ../rules/brood { stone_feedings, wedged_feedings }
@@ -17,11 +16,10 @@ pub view Weighing(visit: Visit) {
   // Nothing moves until the player leaves.
   var chosen = Placing {}
 
-  <dialog.AlertDialog
+  <clicks.Dialog
     class="weighing"
     aria-label="At the nest"
     on.close={game.play(:put_back(Placing {}))}
-    on.mousedown={clicks.keep_focus(event)}
   >
     <h2 tabindex="-1" autofocus>"At the nest, day {calendar.day_of(visit.at)}"</h2>
     <p>
@@ -48,18 +46,15 @@ pub view Weighing(visit: Visit) {
       <p>{chick.stone_report()}</p>
     }
     <div class="leave">
-      <button
-        class.primary={@chosen != Placing {}}
-        on.click={if clicks.is_meant(event) { game.play(:put_back(@chosen)) }}
-      >
+      <clicks.Button class.primary={@chosen != Placing {}} on.click={game.play(:put_back(@chosen))}>
         if @chosen == (Placing {}) {
           "Put them back as they were"
         } else {
           "Put them back as chosen"
         }
-      </button>
+      </clicks.Button>
     </div>
-  </dialog.AlertDialog>
+  </clicks.Dialog>
 }
 
 view OnTheScales(name: Name, found: Reading, edit chosen: Placing) {
@@ -70,13 +65,13 @@ view OnTheScales(name: Name, found: Reading, edit chosen: Placing) {
     <span class="condition muted">"{found.condition}% of usual"</span>
     <VerdictBadge verdict={found.verdict()}/>
     for spot in Spot.all {
-      <button
+      <clicks.Button
         class="small {spot.name}"
         aria-pressed={@chosen.chick_for(spot) == name}
-        on.click={if clicks.is_meant(event) { @chosen.toggle(name, spot) }}
+        on.click={@chosen.toggle(name, spot)}
       >
         "{name.label} {spot.label}"
-      </button>
+      </clicks.Button>
     }
   </li>
 }
