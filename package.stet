@@ -12,7 +12,7 @@ limits site
 
   // No view can weigh the chicks on the quiet, or run the clock of a copy of the season.
   only site/src/rules/season may use site/src/rules/notebook.Notebook.weigh
-  only site/src/game, site/src/rules/diary may use site/src/rules/season.Season.tick
-  only site/src/game may use site/src/rules/diary.Diary.replay
+  only site/src/state/game, site/src/rules/diary may use site/src/rules/season.Season.tick
+  only site/src/state/game may use site/src/rules/diary.Diary.replay
 
 ui site/

@@ -3,7 +3,6 @@ import widgets/dialog
 import widgets/toasts
 import widgets/tooltips
 import ./clicks
-import ./game
 import ./keys
 import ./panels/cards { Cards }
 import ./panels/field_notes { FieldNotes }
@@ -17,16 +16,19 @@ import ./rules/advice
 import ./rules/flight
 import ./scene/landscape { Landscape }
 import ./scene/nest { Nest }
+import ./state/clock
+import ./state/game
+import ./state/saving
 
 // Every save goes by the one function that looks for a newer season first. All that's stored
 // besides is which window was used last.
-claim never uses Storage.set except [game.save, game.take_over]
+claim never uses Storage.set except [saving.save_without_turn, saving.take_turn]
 
 // No button replaces the season with a fresh one until the player has said yes to a question.
 claim before game.start(_) { dialog.confirm returned true }
 
 view Page() {
-  <clicks.Main class="game" class.paused={not game.is_playing} on.keydown={keys.press(event)}>
+  <clicks.Main class="game" class.paused={not clock.is_playing} on.keydown={keys.press(event)}>
     <Masthead/>
     <div class="desk">
       <div class="outdoors">

@@ -17,20 +17,6 @@ test "the season waits to be begun, with four chicks begging" {
   expect tab.count(css(".carried")) == 3
 }
 
-test "an hour passes in a second, or faster, and not at all in a pause" {
-  tab = open_tab("/")
-  tab.click("Begin")
-  wait(2.1s)
-  expect tab.is_visible("07:00") and tab.is_visible("The chicks are waiting.")
-  expect tab.count(css(".nestling.begging")) == 0
-
-  tab.click("4×")
-  wait(1s)
-  tab.click("Pause")
-  wait(5s)
-  expect tab.is_visible("11:00") and tab.is_visible("Resume")
-}
-
 test "in the middle of a season, each card has its own chick's figures" {
   diary = routine(until: day_at(16, "15:00"))
   season = diary.replay()

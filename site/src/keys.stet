@@ -1,8 +1,9 @@
 // The keyboard shortcuts.
 import widgets/shortcuts { Command }
-import ./game
 import ./panels/gates
 import ./rules/clifftop { Patch }
+import ./state/clock
+import ./state/game
 
 pub type Shortcut = pause | wind_back | rope_down | gate(Patch)
 
@@ -23,7 +24,7 @@ pub fn press(event: KeyEvent) {
   if game.season.is_over() or event.repeat { return }
   shortcut = @listener.press(event, commands) else return
   match shortcut {
-    :pause => game.toggle_pause()
+    :pause => clock.toggle_pause()
     :wind_back => game.wind_back()
     :rope_down => game.rope_down()
     :gate(patch) => gates.toggle(patch)

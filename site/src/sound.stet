@@ -1,7 +1,8 @@
 // The chicks' begging, for those who turn it on. Each is as loud as it is to its parents.
 import browser
-import ./game
 import ./rules/sighting { Sighting }
+import ./state/clock
+import ./state/game
 
 pub var is_on = false
 
@@ -16,7 +17,7 @@ pub fn toggle() {
 }
 
 task cheep_each_tick {
-  run while @is_on and game.is_playing and game.season.is_running()
+  run while @is_on and clock.is_playing and game.season.is_running()
   restart on @now
 
   context = @audio else return

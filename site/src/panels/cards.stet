@@ -1,9 +1,9 @@
 // A card for each chick, with what can be seen from the clifftop and what the last visit found.
-import ../game
 import ../rules/calendar
 import ../rules/flight { Flight }
 import ../rules/reading
 import ../rules/sighting { Sighting }
+import ../state/game
 import ./labels { Ringed, VerdictBadge }
 
 pub view Cards() {

@@ -2,9 +2,10 @@
 import icons { Icon }
 import widgets/tabs
 import ../charts/charts
-import ../game
 import ../rules/calendar { ticks_per_hour }
 import ../rules/rope { visit_ticks }
+import ../state/clock
+import ../state/game
 import ./records { Records }
 
 table Leaf | label: Str {
@@ -19,7 +20,7 @@ pub view FieldNotes() {
     <header>
       <h2>"Notebook"</h2>
       <button
-        class.primary={game.is_playing}
+        class.primary={clock.is_playing}
         disabled={not game.season.can_rope_down()}
         on.click={game.rope_down()}
       >

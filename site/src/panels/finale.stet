@@ -1,9 +1,9 @@
 // The last morning. The player names the bluffer, and then sends the youngsters off one by one.
 import ../clicks
-import ../game
 import ../rules/flight { Flight }
 import ../rules/names { Name }
 import ../scene/bay { Bay }
+import ../state/game
 import ./cards { FlightCards }
 import ./narrator { Narrator }
 import ./restart

@@ -1,7 +1,7 @@
 // A button for each patch, which opens or closes it and says what a trip there would bring home.
 import widgets/toasts
-import ../game
 import ../rules/clifftop { Patch }
+import ../state/game
 
 // The meters are full at the best beakful there is, which is five leatherjackets.
 const most_food = 5 * Patch.sheep_walk.food

@@ -1,9 +1,10 @@
 // The title, the date, the weather and the clock's controls.
 import icons { Icon }
-import ../game { Pace }
 import ../rules/calendar { season_days, season_ticks }
 import ../rules/weather { Weather }
 import ../sound
+import ../state/clock { Pace }
+import ../state/game
 import ./help { Help }
 import ./restart
 
@@ -42,8 +43,8 @@ view WeatherIcon(weather: Weather) {
 view Controls() {
   <div class="row controls">
     <button disabled={not game.can_wind_back} on.click={game.wind_back()}>"Wind back"</button>
-    <button class="play" class.primary={not game.is_playing} on.click={game.toggle_pause()}>
-      if game.is_playing {
+    <button class="play" class.primary={not clock.is_playing} on.click={clock.toggle_pause()}>
+      if clock.is_playing {
         <Icon name={icons.pause}/>
         "Pause"
       } else {
@@ -56,7 +57,7 @@ view Controls() {
     </button>
     <div class="segmented" role="group" aria-label="Speed">
       for pace in Pace.all {
-        <button aria-pressed={game.pace == pace} on.click={game.set_pace(pace)}>
+        <button aria-pressed={clock.pace == pace} on.click={clock.set_pace(pace)}>
           "{pace.times}×"
         </button>
       }
@@ -65,7 +66,7 @@ view Controls() {
 }
 
 fn ask_to_start_over(click: PointerEvent) {
-  game.pause()
+  clock.pause()
   restart.ask_for_new_brood(click)
 }
 
@@ -73,7 +74,7 @@ view Tools() {
   var shows_help = false
 
   fn show_help() {
-    game.pause()
+    clock.pause()
     @shows_help = true
   }
 

@@ -1,6 +1,6 @@
 // Giving up the season for a fresh one, which always asks first.
 import widgets/dialog
-import ../game
+import ../state/game
 
 // A finger that taps on and on in one spot wanders by up to this many pixels.
 const drift = 16.0

@@ -1,6 +1,5 @@
 // At the nest: the weights, and the choice of whom to put back at the front and behind the stone.
 import ../clicks
-import ../game
 import ../rules/brood { stone_feedings, wedged_feedings }
 import ../rules/calendar
 import ../rules/flight { crossing_mark }
@@ -10,6 +9,7 @@ import ../rules/placing { Placing, Spot }
 import ../rules/reading { Reading }
 import ../rules/sighting
 import ../scene/nestling
+import ../state/game
 import ./labels { Ringed, VerdictBadge }
 
 pub view Weighing(visit: Visit) {

@@ -1,17 +1,18 @@
 // The cliff from the side, with the parents flying between the cave and the clifftop.
 import math { pi }
-import ../game
 import ../rules/calendar { ticks_per_day }
 import ../rules/parent { Parent }
+import ../state/clock
+import ../state/game
 import ./backdrop
 import ./chough
 import ./patches { Patches }
 import ./routes { cave }
 import ./warden { Warden }
 
-live daylight = (F64(game.season.now % ticks_per_day) + game.between_ticks) / F64(ticks_per_day)
-live depth = routes.depth_of(game.season.rope, game.between_ticks)
-live wheeling_angle = 0.6 * (F64(game.season.now) + game.between_ticks)
+live daylight = (F64(game.season.now % ticks_per_day) + clock.between_ticks) / F64(ticks_per_day)
+live depth = routes.depth_of(game.season.rope, clock.between_ticks)
+live wheeling_angle = 0.6 * (F64(game.season.now) + clock.between_ticks)
 
 pub view Landscape() {
   <svg
@@ -66,7 +67,7 @@ view Cliff() {
 }
 
 view Forager(parent: Parent, angle: F64) {
-  live pose = routes.pose_of(parent, game.between_ticks).alarmed(@depth, angle)
+  live pose = routes.pose_of(parent, clock.between_ticks).alarmed(@depth, angle)
 
   <g
     class="forager"

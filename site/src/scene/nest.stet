@@ -1,8 +1,8 @@
 // The nest, as it looks through the telescope. The parents land on the left, which is the front.
-import ../game
 import ../rules/choice { Place }
 import ../rules/parent { Parent }
 import ../rules/sighting { Sighting }
+import ../state/game
 import ./chough { Grub }
 import ./nestling { Nestling }
 

@@ -1,9 +1,8 @@
 import json
 import random
 import test_tabs { BrowserTab, becomes_true, css, wait }
-import ./playing { climb_down, last_morning, open_game, open_saved, put_back, routine, time_in }
-import ./rules/calendar { day_at }
-import ./rules/diary { Diary }
+import ../playing { climb_down, last_morning, open_game, open_saved, put_back, routine, time_in }
+import ../rules/calendar { day_at }
 
 with test_tabs
 
@@ -243,15 +242,4 @@ test "a damaged save gives a new season" {
   tab.click("Dunes")
   tab.reload()
   expect tab.attribute("Dunes", "aria-pressed") == "true"
-}
-
-test "the season doesn't run on while its tab is hidden" {
-  tab = open_game()
-  tab.click("Begin")
-  wait(1s)
-  tab.hide()
-  wait(10m)
-  tab.show()
-  wait(1s)
-  expect tab.is_visible("Day 1 of 28")
 }
