@@ -65,11 +65,6 @@ view Controls() {
   </div>
 }
 
-fn ask_to_start_over(click: PointerEvent) {
-  clock.pause()
-  restart.ask_for_new_brood(click)
-}
-
 view Tools() {
   var shows_help = false
 
@@ -92,7 +87,7 @@ view Tools() {
       class="ghost icon"
       aria-label="Start over"
       data-tip="Start over"
-      on.click={ask_to_start_over(event)}
+      on.click={restart.ask_to_start_over(event)}
     >
       <Icon name={icons.rotate_ccw}/>
     </button>

@@ -1,11 +1,18 @@
 // Giving up the season for a fresh one, which always asks first.
 import widgets/dialog
+import ../state/clock
 import ../state/game
 
 // A finger that taps on and on in one spot wanders by up to this many pixels.
 const drift = 16.0
 
 var has_buttons_on_top = false
+
+// This one can be pressed while a clock is running.
+pub fn ask_to_start_over(click: PointerEvent) {
+  clock.pause()
+  ask_for_new_brood(click)
+}
 
 pub action ask_for_new_brood(click: PointerEvent) {
   skip if running
