@@ -10,12 +10,12 @@ const too_tired = 320
 const best_recovery = 14
 
 // How much louder than its hunger a chick has learned to beg.
-type Bluff = Int where 0 <= it <= 50
+type Habit = Int where 0 <= it <= 50
 
-// How much a chick raises its bluff each time that a louder call wins it a grub.
+// How much a chick raises its habit each time that a louder call wins it a grub.
 pub type Boldness = Int where 1 <= it <= 9
 
-// How much it lowers its bluff when a louder call wins nothing, or a quieter one is enough.
+// How much it lowers its habit when a louder call wins nothing, or a quieter one is enough.
 const caution = 4
 
 // To learn anything, a chick has to beg a little above or below its habit.
@@ -23,12 +23,13 @@ const trial_noise = 8
 
 // Weights and food are in milligrams, and the age is in ticks. `has_called` says whether the chick
 // called as the latest feeding began, which `noise` can't, since mouthfuls may have silenced it.
+// `total_bluff` adds up how far above its hunger each call really was.
 pub type Chick {
   pub readonly age: Size,
   pub readonly noise: Noise = 0,
   pub readonly grubs: Int = 0,
   weight: Int,
-  bluff: Bluff = 0,
+  habit: Habit = 0,
   undigested: Int = 0,
   energy: Energy = 500,
   boldness: Boldness,
@@ -85,7 +86,7 @@ fn Chick.hunger(self) -> Noise {
 }
 
 // How hard the chick pushes toward the front. A full chick doesn't try, and a tired one can't.
-pub fn Chick.shove(self) -> Int { @weight / 1000 * min(@hunger() + @bluff, @loudest()) }
+pub fn Chick.shove(self) -> Int { @weight / 1000 * min(@hunger() + @habit, @loudest()) }
 
 // A chick that's nearly spent can't lift its head at all, and sits out feedings until it has
 // rested.
@@ -111,7 +112,7 @@ pub fn Chick.beg(edit self, is_trying_louder: Bool) {
   claim @has_begun_feeding(old self) and @is_trying_louder == is_trying_louder
 
   trial = if is_trying_louder { trial_noise } else { -trial_noise }
-  @noise = (@hunger() + @bluff + trial).clamp(0, @loudest())
+  @noise = (@hunger() + @habit + trial).clamp(0, @loudest())
   @total_bluff += max(@noise - @hunger(), 0)
   @energy -= 2 * @noise
   @weight -= @weight * @noise / 40_000
@@ -140,11 +141,11 @@ pub fn Chick.learn(edit self) {
   claim @has_learned(old self)
 
   // A bluffer is made by the grubs that it won, and a silent chick learns nothing.
-  claim if @bluff > old @bluff { old @has_called and old @was_fed }
-  claim if not old @has_called { @bluff == old @bluff }
+  claim if @habit > old @habit { old @has_called and old @was_fed }
+  claim if not old @has_called { @habit == old @habit }
 
   if @has_called {
-    @bluff = (@bluff + lesson(@is_trying_louder, @was_fed, @boldness)).clamp(0, 50)
+    @habit = (@habit + lesson(@is_trying_louder, @was_fed, @boldness)).clamp(0, 50)
   }
 
   @noise = 0
@@ -159,12 +160,12 @@ table lesson(is_trying_louder: Bool, was_fed: Bool, boldness: Boldness) -> Int {
 
 // Whether its habit is the same, and it remembers just the call that it's making now.
 pub spec fn Chick.has_begun_feeding(self, earlier: Chick) -> Bool {
-  @bluff == earlier.bluff and @has_called == (@noise > 0) and not @was_fed
+  @habit == earlier.habit and @has_called == (@noise > 0) and not @was_fed
 }
 
 // Whether its habit is the same, and so is what it remembers of the feeding, but for any new grub.
 pub spec fn Chick.has_kept_habit_and_memory(self, earlier: Chick) -> Bool {
-  @bluff == earlier.bluff
+  @habit == earlier.habit
     and @has_called == earlier.has_called
     and @is_trying_louder == earlier.is_trying_louder
     and @was_fed == (earlier.was_fed or @grubs > earlier.grubs)
@@ -173,10 +174,10 @@ pub spec fn Chick.has_kept_habit_and_memory(self, earlier: Chick) -> Bool {
 // Whether it has learned once from the feeding, counting any grub that it has had since `earlier`.
 pub spec fn Chick.has_learned(self, earlier: Chick) -> Bool {
   got_grub = earlier.was_fed or @grubs > earlier.grubs
-  @bluff == match (earlier.has_called, earlier.is_trying_louder, got_grub) {
-    (true, true, true) => min(earlier.bluff + earlier.boldness, 50)
-    (true, true, false) | (true, false, true) => max(earlier.bluff - 4, 0)
-    else => earlier.bluff
+  @habit == match (earlier.has_called, earlier.is_trying_louder, got_grub) {
+    (true, true, true) => min(earlier.habit + earlier.boldness, 50)
+    (true, true, false) | (true, false, true) => max(earlier.habit - 4, 0)
+    else => earlier.habit
   }
 }
 

@@ -1,7 +1,7 @@
 const ten_days = 10 * ticks_per_day
 
 // The season's tests watch this.
-pub fn habit_of(chick: Chick) -> Int { chick.bluff }
+pub fn habit_of(chick: Chick) -> Int { chick.habit }
 
 // A ten-day-old chick after four more days, with a meal of this size every two hours.
 fn raised_on(meal: Int) -> Chick {
@@ -51,30 +51,30 @@ test "a mouthful quiets a chick" {
 }
 
 // It was fed last time, which mustn't count this time.
-const rested = Chick { ..Chick(ten_days, 7), bluff: 20, was_fed: true }
+const rested = Chick { ..Chick(ten_days, 7), habit: 20, was_fed: true }
 
-fn bluff_after(take chick: Chick, is_louder: Bool, grubs: Int) -> Int {
+fn habit_after(take chick: Chick, is_louder: Bool, grubs: Int) -> Int {
   chick.beg(is_louder)
   for _ in 0..grubs { chick.swallow(1000) }
 
   chick.learn()
-  chick.bluff
+  chick.habit
 }
 
 test "a chick learns to be louder only when noise has paid" {
-  expect bluff_after(rested, is_louder: true, grubs: 1) == 27
-  expect bluff_after(rested, is_louder: true, grubs: 3) == 27
-  expect bluff_after(rested, is_louder: true, grubs: 0) == 16
-  expect bluff_after(rested, is_louder: false, grubs: 1) == 16
-  expect bluff_after(rested, is_louder: false, grubs: 0) == 20
+  expect habit_after(rested, is_louder: true, grubs: 1) == 27
+  expect habit_after(rested, is_louder: true, grubs: 3) == 27
+  expect habit_after(rested, is_louder: true, grubs: 0) == 16
+  expect habit_after(rested, is_louder: false, grubs: 1) == 16
+  expect habit_after(rested, is_louder: false, grubs: 0) == 20
 }
 
 test "a chick that's too tired or too full to call learns nothing, even if it's fed" {
   tired = Chick { ..rested, energy: 100 }
-  full = Chick { ..rested, bluff: 5, weight: 150_000 }
+  full = Chick { ..rested, habit: 5, weight: 150_000 }
   (is_louder, grubs) = (each(true, false), each(0, 1))
-  expect bluff_after(tired, is_louder, grubs) == 20
-  expect bluff_after(full, is_louder: false, grubs: grubs) == 5
+  expect habit_after(tired, is_louder, grubs) == 20
+  expect habit_after(full, is_louder: false, grubs: grubs) == 5
 }
 
 test "a chick that's silenced by its mouthfuls has still called" {
@@ -84,7 +84,7 @@ test "a chick that's silenced by its mouthfuls has still called" {
 
   expect chick.noise == 0
   chick.learn()
-  expect chick.bluff == 27
+  expect chick.habit == 27
 }
 
 test "a bold chick that's never fed never learns to bluff" {
@@ -93,18 +93,18 @@ test "a bold chick that's never fed never learns to bluff" {
   for feeding in 0..100 {
     chick.beg(is_trying_louder: feeding % 3 < louder_in_three)
     chick.learn()
-    expect chick.bluff == 0
+    expect chick.habit == 0
     for _ in 0..12 { chick.grow() }
   }
 }
 
 test "a habit stays between 0 and 50" {
-  expect bluff_after(Chick { ..rested, bluff: 48 }, is_louder: true, grubs: 1) == 50
-  expect bluff_after(Chick { ..rested, bluff: 3 }, is_louder: true, grubs: 0) == 0
+  expect habit_after(Chick { ..rested, habit: 48 }, is_louder: true, grubs: 1) == 50
+  expect habit_after(Chick { ..rested, habit: 3 }, is_louder: true, grubs: 0) == 0
 }
 
 test "a bluffer begs above its hunger" {
-  var chick = Chick { ..Chick(ten_days, 7), bluff: 40 }
+  var chick = Chick { ..Chick(ten_days, 7), habit: 40 }
   chick.beg(false)
   expect chick.noise == 46 + 40 - 8
 }
