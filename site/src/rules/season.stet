@@ -14,8 +14,8 @@ import ./weather { Weather }
 // The mother is 0, and the father is 1.
 type ParentIndex = Int where 0 <= it <= 1
 
-// All that the player can do. They leave the nest by `put_back`. Saves from before there was a
-// stone have `leave_nest`, which names only the chick for the front.
+// All that the player can do. They leave the nest by `put_back`. The page never makes `leave_nest`,
+// which names only the chick for the front, and is in saves from before there was a stone.
 pub type Move = toggle(Patch) | rope_down | leave_nest(Name?) | put_back(Placing)
 
 // What a move chooses, if it's one that leaves the nest.
@@ -64,7 +64,7 @@ pub type Season {
     }
   }
   // Weights are written down only when `tick` says, and choices only when `play` says.
-  claim every method except [tick, play, leave_nest] { @notebook.visits == old @notebook.visits }
+  claim every method except [tick, play, put_back] { @notebook.visits == old @notebook.visits }
   // No visit is in the future, and the latest is the last in the notebook.
   claim every visit in @notebook.visits { visit.at <= @notebook.weighed_at() }
   claim if @rope == :at_nest {
@@ -78,17 +78,17 @@ pub type Season {
   }
   // Unless a visit displaces it, a lifted chick keeps the front until its feedings are used up.
   // Each counts as a parent steps up, so the rest of a beakful that a visit interrupted is extra.
-  claim every method except [play, leave_nest] {
+  claim every method except [play, put_back] {
     @brood.wedge_has_held(old @brood, Parent.step_up_to_nest.calls.size)
   }
   // Only the player puts a chick behind the stone, and it stays last for as long as it's there.
-  claim every method except [play, leave_nest] {
+  claim every method except [play, put_back] {
     if @brood.stone_for > 0 {
       old @brood.stone_for > 0 and @brood.order[3] == old @brood.order[3]
     }
   }
   // Its stay gets shorter by one as each beakful ends, and at no other time.
-  claim every method except [play, leave_nest] {
+  claim every method except [play, put_back] {
     @beakfuls_until_freed() == max(old @beakfuls_until_freed() - Brood.settle.calls.size, 0)
   }
   // The feeding that it's counting is one that is under way.
@@ -209,12 +209,12 @@ pub fn Season.play(edit self, move: Move) {
   match move {
     :toggle(patch) => @clifftop.toggle(patch)
     :rope_down => if @can_rope_down() { @rope = :descending(climb_ticks) }
-    :leave_nest(front) => @leave_nest(Placing { front })
-    :put_back(placing) => @leave_nest(placing)
+    :leave_nest(front) => @put_back(Placing { front })
+    :put_back(placing) => @put_back(placing)
   }
 }
 
-fn Season.leave_nest(edit self, placing: Placing) {
+fn Season.put_back(edit self, placing: Placing) {
   if @rope != :at_nest { return }
   @brood.put_back(placing)
   @notebook.note_placing(placing)
