@@ -85,5 +85,5 @@ test "Escape leaves the nest at once, with nobody moved" {
   bring(:nest, tab, tab)
   wait(100ms)
   tab.press("escape")
-  expect tab.count(css(".weighing")) == 0 and tab.count(css(".wedged, .stone-count")) == 0
+  expect tab.count(css(".weighing")) == 0 and tab.count(css(".held, .stone-count")) == 0
 }

@@ -161,7 +161,7 @@ test "a chick that has come out goes back behind the stone, and the notebook is 
   pages = notebook_pages(tab)
 
   tab.click("Wind back")
-  expect moment(tab) == "Day 12, 08:00: 39 51 21 28" and tab.texts(css(".wedged")) == ["Tegen"]
+  expect moment(tab) == "Day 12, 08:00: 39 51 21 28" and tab.texts(css(".held")) == ["Tegen"]
   expect tab.attribute(css(".nest svg"), "aria-label")
     == "The nest, through a telescope. Jago has 2 feedings left behind the stone."
   expect notebook_pages(tab) == pages and final_grubs(tab) == [76, 144, 78, 47]

@@ -1,6 +1,6 @@
 // At the nest: the weights, and the choice of whom to put back at the front and behind the stone.
 import ../clicks
-import ../rules/brood { stone_feedings, wedged_feedings }
+import ../rules/brood { stone_feedings, held_feedings }
 import ../rules/calendar
 import ../rules/flight { crossing_mark }
 import ../rules/names { Name }
@@ -25,7 +25,7 @@ pub view Weighing(visit: Visit) {
     <p>
       "You can put one chick "
       <strong>"in front"</strong>
-      " for {wedged_feedings} feedings, where it will be noticed and can rest from the jostling."
+      " for {held_feedings} feedings, where it will be noticed and can rest from the jostling."
     </p>
     <p>
       "You can put another " <strong>"behind the stone"</strong> " for {stone_feedings}, where its "

@@ -61,7 +61,7 @@ test "the chick that's put in front is drawn there" {
   climb_down(tab)
   put_back(tab, ["Pip in front"])
   expect tab.attribute(css(".place.pip"), "style") == "transform: translate(280px, 262px);"
-  expect tab.texts(css(".wedged")) == ["Pip"]
+  expect tab.texts(css(".held")) == ["Pip"]
 }
 
 fn pressed(tab: BrowserTab) -> List<Text> { tab.texts(css(".weighing [aria-pressed=true]")) }
@@ -76,11 +76,11 @@ test "both choices can be changed, and nothing moves until the player leaves" {
   tab = open_saved(at_nest)
   for choice in ["Pip in front", "Morwen behind the stone", "Tegen in front"] { tab.click(choice) }
   expect pressed(tab) == ["Morwen behind the stone", "Tegen in front"]
-  expect saved_nest(tab) == ([:jago, :pip, :morwen, :tegen], 0) and tab.count(css(".wedged")) == 0
+  expect saved_nest(tab) == ([:jago, :pip, :morwen, :tegen], 0) and tab.count(css(".held")) == 0
 
   put_back(tab, ["Jago behind the stone"])
   expect saved_nest(tab) == ([:tegen, :pip, :morwen, :jago], 8)
-  expect tab.texts(css(".wedged")) == ["Tegen"]
+  expect tab.texts(css(".held")) == ["Tegen"]
 }
 
 test "a chick that's chosen for both places gets the later one" {
@@ -90,7 +90,7 @@ test "a chick that's chosen for both places gets the later one" {
   expect pressed(tab) == ["Pip in front"]
 
   put_back(tab, ["Pip behind the stone"])
-  expect saved_nest(tab) == ([:jago, :morwen, :tegen, :pip], 8) and tab.count(css(".wedged")) == 0
+  expect saved_nest(tab) == ([:jago, :morwen, :tegen, :pip], 8) and tab.count(css(".held")) == 0
 }
 
 test "a choice can be made and taken back with only the keyboard" {

@@ -5,18 +5,19 @@ import ./choice { Noise, Place }
 import ./names { Name }
 import ./placing { Placing }
 
-// A chick that's lifted to the front is wedged in well enough to stay for this many feedings.
-pub const wedged_feedings = 8
+// A chick that's put in front is held there for this many feedings.
+pub const held_feedings = 8
 
 // A chick that's put behind the stone stays there for this many.
 pub const stone_feedings = 8
 
-// `order` goes from the front of the nest to the back. The last chick is behind the stone for
-// `stone_for` more feedings. One that's under way counts only if the chick was there as it began.
+// `order` goes from the front of the nest to the back. The first chick is held there for `held_for`
+// more feedings, and the last is behind the stone for `stone_for`. One that's under way counts for
+// the stone only if the chick was there as it began.
 pub type Brood {
   chicks: [Chick; 4],
   pub readonly order: [Name; 4] = [:morwen, :jago, :tegen, :pip],
-  pub readonly wedged_for: Size = 0,
+  pub readonly held_for: Size = 0,
   pub readonly stone_for: Size = 0,
   pub readonly stone_counts_feeding: Bool = false,
 }
@@ -60,18 +61,19 @@ pub fn Brood.place_of(self, name: Name) -> Place {
   @order.find(name) else panic("every chick has a place")
 }
 
-pub fn Brood.wedged(self) -> Name? {
-  if @wedged_for > 0 { @order[0] } else { none }
+pub fn Brood.held_in_front(self) -> Name? {
+  if @held_for > 0 { @order[0] } else { none }
 }
 
 pub fn Brood.behind_stone(self) -> Name? {
   if @stone_for > 0 { @order[3] } else { none }
 }
 
-// Whether the wedge has worn by just this many feedings, and kept its chick in front if it lasted.
-pub spec fn Brood.wedge_has_held(self, earlier: Brood, feedings: Int) -> Bool {
-  @wedged_for == max(earlier.wedged_for - feedings, 0)
-    and (feedings > earlier.wedged_for or @order[0] == earlier.order[0])
+// Whether the hold has run down by just this many feedings, and kept its chick in front if it
+// lasted.
+pub spec fn Brood.has_kept_hold(self, earlier: Brood, feedings: Int) -> Bool {
+  @held_for == max(earlier.held_for - feedings, 0)
+    and (feedings > earlier.held_for or @order[0] == earlier.order[0])
 }
 
 pub fn Brood.grubs_eaten(self) -> Int {
@@ -100,7 +102,7 @@ pub fn Brood.calls(self) -> [Noise; 4] {
 
 pub spec fn Brood.looks_like(self, other: Brood) -> Bool {
   @order == other.order
-    and @wedged_for == other.wedged_for
+    and @held_for == other.held_for
     and @stone_for == other.stone_for
     and every name: Name {
       @chick(name).noise == other.chick(name).noise
@@ -150,11 +152,11 @@ pub fn Brood.clamor(edit self, edit rng: Rng) {
 // Starting from the back, each chick tries to get past the one ahead of it.
 fn Brood.jostle(edit self, edit rng: Rng) {
   claim @chicks == old @chicks
-  claim if old @wedged_for > 0 { @order[0] == old @order[0] }
+  claim if old @held_for > 0 { @order[0] == old @order[0] }
 
   if @stone_for == 0 { @contest(3, edit rng) }
   @contest(2, edit rng)
-  if @wedged_for > 0 { @wedged_for -= 1 } else { @contest(1, edit rng) }
+  if @held_for > 0 { @held_for -= 1 } else { @contest(1, edit rng) }
 }
 
 fn Brood.contest(edit self, place: Place, edit rng: Rng) {
@@ -169,14 +171,14 @@ fn Brood.contest(edit self, place: Place, edit rng: Rng) {
 pub fn Brood.put_back(edit self, placing: Placing) {
   claim @is_as_placed(old self, placing)
 
-  if placing.front is some(name) { @lift_to_front(name) }
+  if placing.front is some(name) { @put_in_front(name) }
   if placing.stone is some(name) { @put_behind_stone(name) }
 }
 
 // Whether the nest is just as these choices should leave it.
 pub spec fn Brood.is_as_placed(self, earlier: Brood, placing: Placing) -> Bool {
-  (@wedged(), Int(@wedged_for))
-      == stay_after(placing.front, placing.stone, earlier.wedged(), earlier.wedged_for)
+  (@held_in_front(), Int(@held_for))
+      == stay_after(placing.front, placing.stone, earlier.held_in_front(), earlier.held_for)
     and (@behind_stone(), Int(@stone_for))
       == stay_after(placing.stone, placing.front, earlier.behind_stone(), earlier.stone_for)
     and every one: Name {
@@ -197,7 +199,7 @@ spec fn stay_after(chosen: Name?, for_other_end: Name?, holder: Name?, left: Int
 spec fn Brood.is_ahead(self, one: Name, other: Name) -> Bool { @place_of(one) < @place_of(other) }
 
 // Moves a chick to the front. The others stay in their order.
-fn Brood.lift_to_front(edit self, name: Name) {
+fn Brood.put_in_front(edit self, name: Name) {
   claim @order[0] == name and @chicks == old @chicks
 
   if @behind_stone() == name { (@stone_for, @stone_counts_feeding) = (0, false) }
@@ -205,14 +207,14 @@ fn Brood.lift_to_front(edit self, name: Name) {
   if place >= 3 { @order.swap(3, 2) }
   if place >= 2 { @order.swap(2, 1) }
   if place >= 1 { @order.swap(1, 0) }
-  @wedged_for = wedged_feedings
+  @held_for = held_feedings
 }
 
 // Moves a chick to the back, which frees any that was there. The others stay in their order.
 fn Brood.put_behind_stone(edit self, name: Name) {
   claim @order[3] == name and @chicks == old @chicks
 
-  if @wedged() == name { @wedged_for = 0 }
+  if @held_in_front() == name { @held_for = 0 }
   place = @place_of(name)
   if place <= 0 { @order.swap(0, 1) }
   if place <= 1 { @order.swap(1, 2) }
@@ -234,13 +236,13 @@ pub fn Brood.grow(edit self) {
   claim @grubs_eaten() == old @grubs_eaten()
   claim @order == old @order and @calls() == old @calls()
   claim every name: Name { @chick(name).age == (old self).chick(name).age + 1 }
-  claim if @wedged_for > 0 { @chick(@order[0]).has_rested((old self).chick(@order[0])) }
+  claim if @held_for > 0 { @chick(@order[0]).has_rested((old self).chick(@order[0])) }
   claim if @behind_stone() is some(name) {
     @chick(name) == grown_without_rest((old self).chick(name))
   }
 
-  wedged = @wedged().map(name => Int(name))
-  for index, edit chick in @chicks { chick.grow(is_resting: wedged == index) }
+  held = @held_in_front().map(name => Int(name))
+  for index, edit chick in @chicks { chick.grow(is_resting: held == index) }
 }
 
 spec fn grown_without_rest(chick: Chick) -> Chick {

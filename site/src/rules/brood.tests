@@ -16,15 +16,15 @@ test "a beakful of many grubs is shared, since a full mouth can't beg" {
   expect Name.all.map(name => brood.chick(name).grubs) == [1, 1, 1, 1]
 }
 
-test "lifting a chick leaves the others in their order" {
+test "putting a chick in front leaves the others in their order" {
   var brood = new_brood(1)
-  brood.lift_to_front(:tegen)
+  brood.put_in_front(:tegen)
   expect brood.order == [:tegen, :morwen, :jago, :pip]
 }
 
-test "a lifted chick keeps the front for eight feedings, and is then pushed off it" {
+test "a held chick keeps the front for eight feedings, and is then pushed off it" {
   var rng = random.new(1), brood = new_brood(1)
-  brood.lift_to_front(:pip)
+  brood.put_in_front(:pip)
   for _ in 0..8 {
     brood.jostle(edit rng)
     expect brood.order[0] == :pip

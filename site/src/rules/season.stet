@@ -76,10 +76,10 @@ pub type Season {
   claim if @rope == :at_nest {
     @notebook.visits.last() is some(visit) and visit.placing == Placing {}
   }
-  // Unless a visit displaces it, a lifted chick keeps the front until its feedings are used up.
+  // Unless a visit displaces it, a held chick keeps the front until its feedings are used up.
   // Each counts as a parent steps up, so the rest of a beakful that a visit interrupted is extra.
   claim every method except [play, put_back] {
-    @brood.wedge_has_held(old @brood, Parent.step_up_to_nest.calls.size)
+    @brood.has_kept_hold(old @brood, Parent.step_up_to_nest.calls.size)
   }
   // Only the player puts a chick behind the stone, and it stays last for as long as it's there.
   claim every method except [play, put_back] {
@@ -156,7 +156,7 @@ pub fn Season.play(edit self, move: Move) {
 
   // Each chosen chick has its place for eight feedings, and no other move touches the nest.
   spec chosen = if old @rope == :at_nest { move.placing() else Placing {} } else { Placing {} }
-  claim if chosen.front is some(name) { @brood.order[0] == name and @brood.wedged_for == 8 }
+  claim if chosen.front is some(name) { @brood.order[0] == name and @brood.held_for == 8 }
   claim if chosen.stone is some(name) { @brood.order[3] == name and @brood.stone_for == 8 }
   claim if chosen == Placing {} { identical(@brood, old @brood) }
   claim @brood.is_as_placed(old @brood, chosen)

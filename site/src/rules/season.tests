@@ -135,23 +135,23 @@ fn Season.finish_beakful(edit self) -> Name {
   }
 }
 
-test "a lifted chick keeps the front for eight whole beakfuls, after any that was interrupted" (
+test "a held chick keeps the front for eight whole beakfuls, after any that was interrupted" (
   seed: Int,
   start: u8,
   patch: Patch,
-  lifted: Name,
+  name: Name,
 ) {
   var season = Season(seed)
   season.play(:toggle(patch))
   season.pass_until(each(0, day_at(11, "20:00"), day_at(21, "10:00")) + Int(start))
   interrupted = season.parents.count(parent => parent.stage == :feeding)
-  season.visit(Placing { front: lifted })
-  for _ in 0..interrupted + 8 { expect season.finish_beakful() == lifted }
+  season.visit(Placing { front: name })
+  for _ in 0..interrupted + 8 { expect season.finish_beakful() == name }
 
-  expect season.brood.wedged() is none
+  expect season.brood.held_in_front() is none
 }
 
-test "Pip, lifted after a beakful's first grub, is pushed back as the ninth new one begins" {
+test "Pip, put in front after a beakful's first grub, is pushed back as the ninth new one begins" {
   var season = Season(1)
   season.pass_until(day_at(1, "05:45"))
   season.visit(Placing { front: :pip })
@@ -161,16 +161,16 @@ test "Pip, lifted after a beakful's first grub, is pushed back as the ninth new 
   expect season.finish_beakful() != :pip
 }
 
-test "a second visit leaves the lifted chick in front, unless it lifts another" {
+test "a second visit leaves the held chick in front, unless it puts another there" {
   var season = Season(1)
   season.visit(Placing { front: :pip })
   for _ in 0..1 + 3 { _ = season.finish_beakful() }
 
-  (lifted, front, beakfuls) = each<(Name?, Name, Int)>((none, :pip, 5), (:tegen, :tegen, 8))
-  season.visit(Placing { front: lifted })
-  for _ in 0..beakfuls { expect season.finish_beakful() == front }
+  (chosen, held, beakfuls) = each<(Name?, Name, Int)>((none, :pip, 5), (:tegen, :tegen, 8))
+  season.visit(Placing { front: chosen })
+  for _ in 0..beakfuls { expect season.finish_beakful() == held }
 
-  expect season.brood.wedged() is none
+  expect season.brood.held_in_front() is none
 }
 
 test "a habit changes only as a feeding ends, if the chick called, and rises only if it was fed" (
@@ -317,8 +317,8 @@ test "a later visit can leave, renew, change or empty the stone" {
 
   season.visit(placing)
   expect season.brood.order == order and season.brood.stone_for == left
-  expect season.brood.wedged() == held
-    and season.brood.wedged_for == if held is none { 0 } else { 8 }
+  expect season.brood.held_in_front() == held
+    and season.brood.held_for == if held is none { 0 } else { 8 }
   expect season.notebook.visits.last()?.placing == placing
 }
 

@@ -13,7 +13,7 @@ pub data Sighting {
   place: Place,
   noise: Noise,
   grubs: Int,
-  is_wedged: Bool,
+  is_held: Bool,
   stone_for: Size,
 }
 
@@ -35,7 +35,7 @@ pub fn chicks(season: Season) -> List<Sighting> {
     place: season.brood.place_of(name),
     noise: if is_mealtime { season.brood.chick(name).noise } else { 0 },
     grubs: season.brood.chick(name).grubs,
-    is_wedged: season.brood.wedged() == name,
+    is_held: season.brood.held_in_front() == name,
     stone_for: if season.brood.behind_stone() == name { season.brood.stone_for } else { 0 },
   })
 }

@@ -13,7 +13,7 @@ pub type StonePlan = nobody | loudest_bluffer | quietest
 pub data Warden {
   rotates_patches: Bool,
   days_between_visits: Int?,
-  lifts_thinnest: Bool,
+  holds_thinnest: Bool,
   stone: StonePlan = :nobody,
 }
 
@@ -36,7 +36,7 @@ fn Warden.plan_day(self, edit season: Season) {
 }
 
 fn Warden.placing(self, season: Season) -> Placing {
-  front: Name? = if @lifts_thinnest { thinnest_chick(season) } else { none }
+  front: Name? = if @holds_thinnest { thinnest_chick(season) } else { none }
   visit = season.notebook.visits.last() else panic("the warden is at the nest")
   others = Name.all.filter(name => front != name)
   bluffers = others.filter(name => reading.of_visit(visit, name).verdict() == :bluffing)
@@ -59,9 +59,9 @@ fn open_best_patch(edit season: Season) {
   season.play(:toggle(best else panic("three patches are always closed")))
 }
 
-const absent = Warden { rotates_patches: false, days_between_visits: none, lifts_thinnest: false }
+const absent = Warden { rotates_patches: false, days_between_visits: none, holds_thinnest: false }
 const farmer = Warden { ..absent, rotates_patches: true }
-pub const attentive = Warden { ..farmer, days_between_visits: 2, lifts_thinnest: true }
+pub const attentive = Warden { ..farmer, days_between_visits: 2, holds_thinnest: true }
 pub const poor_farmer = Warden { ..attentive, rotates_patches: false }
 
 // The condition of the thinnest chick at the end of the season, averaged over eight broods.
@@ -75,7 +75,7 @@ test "resting the patches matters, but leaves one chick behind" {
   expect 60 <= farmer.thinnest() < 75
 }
 
-test "it takes visits to even the brood out, and lifting is what does it" {
+test "it takes visits to even the brood out, and holding a chick in front is what does it" {
   expect attentive.thinnest() >= 84
-  expect Warden { ..attentive, lifts_thinnest: false }.thinnest() < 75
+  expect Warden { ..attentive, holds_thinnest: false }.thinnest() < 75
 }

@@ -33,7 +33,7 @@ figcaption {
 
 .place { transition: transform 0.4s ease-in-out; }
 .tag rect { fill: #fbf5e6; }
-.wedged rect { stroke: #ffd75e; stroke-width: 7; paint-order: stroke; }
+.held rect { stroke: #ffd75e; stroke-width: 7; paint-order: stroke; }
 .tag circle { fill: none; stroke-width: 4; }
 .tag text { fill: #26211f; font-size: 16px; font-weight: 600; text-anchor: middle; }
 

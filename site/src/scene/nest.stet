@@ -142,7 +142,7 @@ view Twigs() {
 view NameTag(chick: Sighting) {
   <g
     class="place tag"
-    class.wedged={chick.is_wedged}
+    class.held={chick.is_held}
     style.transform="translate({x_of(chick.place)}px, 294px)"
   >
     <rect x="-48" y="-13" width="96" height="26" rx="13"/>

@@ -217,7 +217,7 @@ test "a season goes on while storage is full, and is all saved once there's room
   tab.set_storage_full(false)
   tab.click("Pause")
   tab.reload()
-  expect tab.count(css(".growth circle")) == 4 and tab.texts(css(".wedged")) == ["Pip"]
+  expect tab.count(css(".growth circle")) == 4 and tab.texts(css(".held")) == ["Pip"]
 }
 
 test "a season can be finished, and another begun, while storage is full" {
