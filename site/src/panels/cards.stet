@@ -39,21 +39,21 @@ view Card(chick: Sighting) {
 }
 
 // On the last morning, each card tells the truth about its chick once it has landed.
-pub view FlightCards(flights: [Flight], landed: Int) {
+pub view FlightCards(flights: [Flight], flown: Int) {
   <ul class="cards" aria-label="The flights">
-    for index, flown in flights {
+    for index, flight in flights {
       <li class="flight">
         <div>
-          <Ringed name={flown.name}/>
-          if index < landed {
-            <strong class="distance">"{flown.landing.place}, {flown.meters} m"</strong>
+          <Ringed name={flight.name}/>
+          if index < flown {
+            <strong class="distance">"{flight.landing.place}, {flight.meters} m"</strong>
           }
         </div>
-        if index < landed {
+        if index < flown {
           <span class="truth">
-            "Ate {flown.grubs.with_noun("grub", "grubs")}. Its average bluff was {flown.bluff} above its hunger."
+            "Ate {flight.grubs.with_noun("grub", "grubs")}. Its average bluff was {flight.bluff} above its hunger."
           </span>
-          visits = game.visits.count(visit => visit.placing.stone == flown.name)
+          visits = game.visits.count(visit => visit.placing.stone == flight.name)
           if visits > 0 {
             <span class="stone-visits">
               "You put it behind the stone at {visits.with_noun("visit", "visits")}."

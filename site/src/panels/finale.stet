@@ -75,14 +75,14 @@ pub view Finale(flights: [Flight]) {
     <Bay flights={flights} progress={F64(game.flown) + @share} weather={game.season.weather()}/>
     if game.flown == flights.size { <Outcome flights={flights}/> }
   </div>
-  <FlightCards flights={flights} landed={game.flown}/>
+  <FlightCards flights={flights} flown={game.flown}/>
 }
 
 view Outcome(flights: [Flight]) {
   <div class="outcome" role="status">
-    <h2>{headline(flights.count(flown => flown.is_strong()))}</h2>
+    <h2>{headline(flights.count(flight => flight.is_strong()))}</h2>
     <p>
-      "They flew {flights.sum(flown => flown.meters).with_commas()} m in all, on {flights.sum(flown => flown.grubs)} grubs."
+      "They flew {flights.sum(flight => flight.meters).with_commas()} m in all, on {flights.sum(flight => flight.grubs)} grubs."
     </p>
   </div>
 }

@@ -19,9 +19,9 @@ test "the season ends with a flight for each youngster, and the truth about it" 
   tab.click("Resume")
   wait(2s)
   tab.click("Jago")
-  for landed, name in Name.all {
+  for flown, name in Name.all {
     tab.click("Let {name.label} fly")
-    expect narration(tab) == "{name.label} jumps…" and tab.count(css(".distance")) == landed
+    expect narration(tab) == "{name.label} jumps…" and tab.count(css(".distance")) == flown
     wait(6s)
   }
 

@@ -43,7 +43,7 @@ test "any diary can be played to the end, even with its entries out of order" (
   }
 
   flights = flight.of_season(season) else panic("the season is over")
-  expect flights.sum(flown => flown.grubs) == season.grubs_dug
+  expect flights.sum(flight => flight.grubs) == season.grubs_dug
   expect season.notebook.visits.size <= entries.count(entry => entry.move == :rope_down)
 }
 

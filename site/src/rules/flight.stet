@@ -33,8 +33,8 @@ pub fn of_season(season: Season) -> List<Flight>? {
 
   // The mark that the player is given is just what it takes to cross.
   claim if result is some(flights) {
-    every flown in flights {
-      flown.is_strong() == (season.brood.chick(flown.name).condition() >= crossing_mark)
+    every flight in flights {
+      flight.is_strong() == (season.brood.chick(flight.name).condition() >= crossing_mark)
     }
   }
 

@@ -62,7 +62,7 @@ test "a chick with the loudest habit isn't blamed if it was too tired to use it"
 fn seasons_when_all_cross(stone: StonePlan) -> Int {
   warden = Warden { ..wardens.attentive, days_between_visits: 3, stone }
   seasons = List.filled_by(40, seed => warden.play(seed))
-  seasons.count(played => of_brood(played.brood).all(flown => flown.is_strong()))
+  seasons.count(played => of_brood(played.brood).all(flight => flight.is_strong()))
 }
 
 test "the stone pays when it's used on a bluffer, and costs when it's used on a quiet chick" {

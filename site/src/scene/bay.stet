@@ -15,12 +15,12 @@ table course(landing: Landing) -> (Point, Point) {
 }
 
 // Where a youngster is, when it has flown this share of the way.
-fn position(flown: Flight, share: F64) -> Point {
-  (middle, bend) = course(flown.landing)
-  rank = F64(Int(flown.name)) - 1.5
+fn position(flight: Flight, share: F64) -> Point {
+  (middle, bend) = course(flight.landing)
+  rank = F64(Int(flight.name)) - 1.5
   start = Point(826.0 + 42.0 * rank, 262)
   end = middle + Point(40.0 * rank, 0)
-  wobble = (share * 7.0 * pi).sin() * (1.0 - share) * if flown.is_strong() { 7.0 } else { 16.0 }
+  wobble = (share * 7.0 * pi).sin() * (1.0 - share) * if flight.is_strong() { 7.0 } else { 16.0 }
   start.curving(bend + Point(20.0 * rank, 34.0 * rank), end, share) + Point(0, wobble)
 }
 
@@ -34,8 +34,8 @@ pub view Bay(flights: [Flight], progress: F64, weather: Weather) {
       (middle, _) = course(landing)
       <text class="place-name" x={middle.x} y={middle.y + 42.0}>{landing.place}</text>
     }
-    for index, flown in flights {
-      <Youngster flown={flown} share={(progress - F64(index)).clamp(0.0, 1.0)}/>
+    for index, flight in flights {
+      <Youngster flight={flight} share={(progress - F64(index)).clamp(0.0, 1.0)}/>
     }
     if weather == :wet { <backdrop.Rain/> }
   </svg>
@@ -76,20 +76,20 @@ view Coast() {
   <g transform="translate(912 121) scale(-0.34 0.34)"><chough.Standing/></g>
 }
 
-view Youngster(flown: Flight, share: F64) {
-  live trail = List.filled_by(61, step => position(flown, share * F64(step) / 60.0).coordinates())
+view Youngster(flight: Flight, share: F64) {
+  live trail = List.filled_by(61, step => position(flight, share * F64(step) / 60.0).coordinates())
 
-  <polyline points={@trail.join(" ")} style.stroke={flown.name.color}/>
+  <polyline points={@trail.join(" ")} style.stroke={flight.name.color}/>
   <g
-    class="youngster {flown.name.name}"
-    transform="translate({position(flown, share).coordinates()})"
+    class="youngster {flight.name.name}"
+    transform="translate({position(flight, share).coordinates()})"
   >
     if 0.0 < share < 1.0 {
       <g transform="translate(0 -18) scale(-1.15 1.15)"><chough.Flying/></g>
     } else {
       <g transform="scale(-0.28 0.3)"><chough.Standing/></g>
     }
-    <circle cx="-14" cy="-56" r="11" style.stroke={flown.name.color}/>
-    <text class="initial" x="-14" y="-51.5">{flown.name.label.first_bytes(1)}</text>
+    <circle cx="-14" cy="-56" r="11" style.stroke={flight.name.color}/>
+    <text class="initial" x="-14" y="-51.5">{flight.name.label.first_bytes(1)}</text>
   </g>
 }
