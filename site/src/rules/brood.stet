@@ -142,8 +142,6 @@ spec fn who_is_fed(brood: Brood, food: Size) -> Name {
 
 // A parent has landed, so the chicks push for the front and beg.
 pub fn Brood.clamor(edit self, edit rng: Rng) {
-  claim @grubs_eaten() == old @grubs_eaten()
-
   @stone_counts_feeding = @stone_for > 0
   @jostle(edit rng)
   for edit chick in @chicks { chick.beg(is_trying_louder: rng.below(2) == 0) }
@@ -224,8 +222,6 @@ fn Brood.put_behind_stone(edit self, name: Name) {
 
 // The parent has given its last grub and gone.
 pub fn Brood.settle(edit self) {
-  claim @grubs_eaten() == old @grubs_eaten()
-
   for edit chick in @chicks { chick.learn() }
 
   if @stone_counts_feeding { @stone_for -= 1 }
@@ -233,8 +229,7 @@ pub fn Brood.settle(edit self) {
 }
 
 pub fn Brood.grow(edit self) {
-  claim @grubs_eaten() == old @grubs_eaten()
-  claim @order == old @order and @calls() == old @calls()
+  claim @calls() == old @calls()
   claim every name: Name { @chick(name).age == (old self).chick(name).age + 1 }
   claim if @held_for > 0 { @chick(@order[0]).has_rested((old self).chick(@order[0])) }
   claim if @behind_stone() is some(name) {

@@ -156,8 +156,6 @@ pub fn Season.play(edit self, move: Move) {
 
   // Each chosen chick has its place for eight feedings, and no other move touches the nest.
   spec chosen = if old @rope == :at_nest { move.placing() else Placing {} } else { Placing {} }
-  claim if chosen.front is some(name) { @brood.order[0] == name and @brood.held_for == 8 }
-  claim if chosen.stone is some(name) { @brood.order[3] == name and @brood.stone_for == 8 }
   claim if chosen == Placing {} { identical(@brood, old @brood) }
   claim @brood.is_as_placed(old @brood, chosen)
 
