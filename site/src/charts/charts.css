@@ -10,16 +10,8 @@ svg { display: block; width: 100%; overflow: visible; }
 .spent { fill: var(--spent); }
 .honesty polygon { opacity: 0.11; }
 
-polyline { fill: none; stroke: currentColor; stroke-width: 1.6; stroke-linejoin: round; pointer-events: none; }
+polyline { fill: none; stroke: currentColor; stroke-linejoin: round; pointer-events: none; }
 .divide { stroke: #8887; stroke-width: 1; stroke-dasharray: 3 3; }
 .crossing { color: var(--foreground); }
 polyline.crossing { stroke-width: 0.8; opacity: 0.75; }
 text.crossing { fill: currentColor; font-size: 11px; }
-
-circle { fill: currentColor; }
-.honesty circle { opacity: 0.55; }
-.honesty circle:last-of-type { r: 7px; opacity: 1; stroke: var(--paper); stroke-width: 1.5; }
-
-/* A rim reaches 3 beyond its dot. */
-ellipse { fill: transparent; stroke: transparent; stroke-width: 6; }
-.honesty ellipse:last-of-type { stroke-width: 15; }

@@ -6,9 +6,17 @@ import ../rules/names { Name }
 import ../rules/notebook { Visit }
 import ../rules/reading { Reading, Verdict, honest_noise, leeway, thin }
 import ../scene/point { Point }
+import ./dots { Dots }
 import ./plot { Axes, Axis, Plot, outline }
 
 const crossing_label = "{crossing_mark}% to cross"
+
+// The notes sit just inside the plot's corners.
+const note_left = plot.left + 6.0
+const note_right = plot.right - 6.0
+const note_top = plot.top + 16.0
+const note_bottom = plot.bottom - 8.0
+const note_line_height = 14.0
 
 // The chart widens as the chicks get older, so that the first visits aren't squeezed into a corner.
 fn growth_plot(visits: [Visit]) -> Plot {
@@ -41,33 +49,24 @@ pub view Growth(visits: [Visit]) {
   <figure class="growth">
     <figcaption><h3>"Weight in grams"</h3><span class="key">"healthy range"</span></figcaption>
     <svg
-      viewBox="0 0 340 202"
+      viewBox={plot.view_box}
       role="img"
       aria-label="Each chick's weight at each visit, by its age"
     >
       <polygon
         class="healthy"
-        points={outline(handbook_curve(@scale, 106) + handbook_curve(@scale, thin).reversed())}
+        points={outline(
+          handbook_curve(@scale, handbook.plumpest) + handbook_curve(@scale, thin).reversed()
+        )}
       />
       <Axes plot={@scale} x_title="Days since hatching"/>
       <polyline class="crossing" points={outline(@crossing)}/>
       <text class="crossing" x={@label_at.x} y={@label_at.y}>{crossing_label}</text>
-      for name in Name.all {
-        for found in reading.history(visits, name) {
-          <Rim name={name} found={found} at={growth_point(@scale, found)}/>
-        }
-      }
-      for name in Name.all {
-        history = reading.history(visits, name)
-        <g class={name.name} style.color={name.color}>
-          <polyline points={outline(history.map(found => growth_point(@scale, found)))}/>
-          for found in history {
-            <Dot name={name} found={found} at={growth_point(@scale, found)}/>
-          }
-        </g>
-      }
+      <Dots visits={visits} point_of={found => growth_point(@scale, found)} pattern={:joined}/>
       if visits.is_empty() {
-        <text class="note" x="326" y="156" text-anchor="end">"No weights until you rope down"</text>
+        <text class="note" x={plot.right - 4.0} y={plot.bottom - 12.0} text-anchor="end">
+          "No weights until you rope down"
+        </text>
       }
     </svg>
   </figure>
@@ -102,7 +101,7 @@ pub view Honesty(visits: [Visit]) {
   <figure class="honesty">
     <figcaption><h3>"Noise against need"</h3><span>"big dots are the latest"</span></figcaption>
     <svg
-      viewBox="0 0 340 202"
+      viewBox={plot.view_box}
       role="img"
       aria-label="Each chick's noise at each visit, by how plump it was"
     >
@@ -114,61 +113,30 @@ pub view Honesty(visits: [Visit]) {
         points={outline([@scale.at(F64(thin), 0.0), @scale.at(F64(thin), 100.0)])}
       />
       <polyline class="crossing" points={outline(@crossing)}/>
-      <text class="crossing" x={@crossing[0].x - 5.0} y="24" text-anchor="end">
+      <text class="crossing" x={@crossing[0].x - 5.0} y={note_top} text-anchor="end">
         {crossing_label}
       </text>
-      <text class="note" x="40" y="24">{Verdict.hungry.label}</text>
-      <text class="note bluffing" x="324" y="24" text-anchor="end">{Verdict.bluffing.label}</text>
-      <text class="note spent" x="40" y="160">{Verdict.spent.label}</text>
-      <ThrivingNote room={324.0 - @scale.at(F64(thin), 0.0).x}/>
-      for name in Name.all {
-        <g>
-          for found in reading.history(visits, name) {
-            <Rim name={name} found={found} at={honesty_point(@scale, found)}/>
-          }
-        </g>
-      }
-      for name in Name.all {
-        <g class={name.name} style.color={name.color}>
-          for found in reading.history(visits, name) {
-            <Dot name={name} found={found} at={honesty_point(@scale, found)}/>
-          }
-        </g>
-      }
+      <text class="note" x={note_left} y={note_top}>{Verdict.hungry.label}</text>
+      <text class="note bluffing" x={note_right} y={note_top} text-anchor="end">
+        {Verdict.bluffing.label}
+      </text>
+      <text class="note spent" x={note_left} y={note_bottom}>{Verdict.spent.label}</text>
+      <ThrivingNote room={note_right - @scale.at(F64(thin), 0.0).x}/>
+      <Dots visits={visits} point_of={found => honesty_point(@scale, found)} pattern={:scattered}/>
     </svg>
   </figure>
 }
 
 // Very thin chicks stretch the scale, which leaves room for only one word to a line.
 view ThrivingNote(room: F64) {
-  <text class="note" x="324" y="160" text-anchor="end">
+  <text class="note" x={note_right} y={note_bottom} text-anchor="end">
     if room >= 70.0 {
       {Verdict.thriving.label}
     } else {
       for line, word in Verdict.thriving.label.split(' ').list() key line {
         if line > 0 { " " }
-        <tspan x="324" y={146 + 14 * line}>{word}</tspan>
+        <tspan x={note_right} y={note_bottom + note_line_height * F64(line - 1)}>{word}</tspan>
       }
     }
   </text>
-}
-
-fn tip(name: Name, found: Reading) -> Text {
-  "{name.label}, day {calendar.day_of(found.at)}: {found.grams} g, {found.condition}% of usual, noise {found.noise}"
-}
-
-view Dot(name: Name, found: Reading, at: Point) {
-  <circle cx={at.x.round_to(1)} cy={at.y.round_to(1)} r="3.2" data-tip={tip(name, found)}/>
-}
-
-// The clear space round a dot, which catches a near miss. A chart draws them all before any dot, so
-// that none can answer for a neighbor.
-view Rim(name: Name, found: Reading, at: Point) {
-  <ellipse
-    cx={at.x.round_to(1)}
-    cy={at.y.round_to(1)}
-    rx="3.2"
-    ry="3.2"
-    data-tip={tip(name, found)}
-  />
 }

@@ -1,10 +1,14 @@
 // What the two charts share: a scale from values to the drawing, and its axes.
 import ../scene/point { Point }
 
-const left = 34.0
-const right = 330.0
-const top = 8.0
-const bottom = 168.0
+// The edges of the area that the values are drawn in.
+pub const left = 34.0
+pub const right = 330.0
+pub const top = 8.0
+pub const bottom = 168.0
+
+// The drawing has room round that area, for the axes' labels.
+pub const view_box = "0 0 {right + 10.0} {bottom + 34.0}"
 
 // An axis has a label at each multiple of `step`.
 pub data Axis { low: Int, high: Int, step: Int } where low < high and step > 0

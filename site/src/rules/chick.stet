@@ -208,7 +208,7 @@ fn Chick.upkeep(self) -> Int {
 fn Chick.appetite(self) -> Int {
   usual = handbook.usual_milligrams(@age)
   growth = handbook.usual_milligrams(@age + 1) - usual
-  catching_up = (usual * 106 / 100 - @weight) / (2 * ticks_per_day)
+  catching_up = (usual * handbook.plumpest / 100 - @weight) / (2 * ticks_per_day)
   max(@upkeep() + growth + catching_up, 0)
 }
 

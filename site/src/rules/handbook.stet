@@ -8,6 +8,10 @@ const grams_by_row: List<Int> = [
   12, 21, 36, 56, 82, 112, 144, 176, 204, 228, 248, 263, 275, 284, 290, 294, 297, 299, 300,
 ]
 
+// However much it eats, a chick grows toward no more than this percentage of the usual weight. So
+// the healthy range ends here.
+pub const plumpest = 106
+
 pub fn usual_milligrams(age: Size) -> Int {
   claim result > 0
 
