@@ -1,5 +1,5 @@
-import test_tabs { BrowserTab, css, open_tab, wait }
-import ./playing { open_game, open_saved, routine }
+import test_tabs { BrowserTab, becomes_true, css, open_tab, wait }
+import ./playing { climb_down, open_game, open_saved, put_back, routine, time_in }
 import ./rules/calendar { day_at, season_ticks }
 import ./rules/diary { Diary }
 import ./rules/names { Name }
@@ -15,6 +15,17 @@ test "the season waits to be begun, with four chicks begging" {
   expect tab.count(css(".nestling.begging")) == 4
   expect tab.is_visible("A parent has 3 leatherjackets to give.")
   expect tab.count(css(".carried")) == 3
+}
+
+test "the first visit goes as README.md shows" {
+  tab = open_saved(Diary { seed: each(2, 3, 25) })
+  climb_down(tab)
+  expect time_in(tab) == "06:30" and tab.texts(css(".grams")) == ["111 g", "81 g", "55 g", "36 g"]
+
+  put_back(tab, ["Pip in front"])
+  expect tab.texts(css(".held")) == ["Pip"] and tab.count(css(".growth circle")) == 4
+  expect becomes_true(5s, () => tab.texts(css(".eaten")).has("1 grub"))
+  expect time_in(tab) == "08:45"
 }
 
 test "in the middle of a season, each card has its own chick's figures" {

@@ -124,6 +124,16 @@ fn Season.visit(edit self, placing: Placing) {
   @pass(climb_ticks)
 }
 
+test "README.md's first visit has the same weights and times with any brood" (seed: Int) {
+  var season = Season(seed)
+  expect tick_of_next_grub(season) == day_at(1, "05:45")
+
+  season.visit(Placing { front: :pip })
+  expect Name.all.map(name => reading.history(season.notebook.visits, name)[0].grams)
+    == [111, 81, 55, 36]
+  expect tick_of_next_grub(season) == day_at(1, "08:45")
+}
+
 // Runs until a parent has given the last grub of a beakful, and returns who was in front for it.
 fn Season.finish_beakful(edit self) -> Name {
   loop {
