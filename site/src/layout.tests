@@ -1,7 +1,8 @@
 // How the game fits its window. Sizes are in CSS pixels, and the game's include its padding.
-import test_tabs { BoundingBox, BrowserTab, css }
-import ./playing { let_all_fly, open_saved }
-import ./rules/calendar { season_ticks }
+import random
+import test_tabs { BoundingBox, BrowserTab, css, wait }
+import ./playing { last_morning, let_all_fly, open_saved, routine }
+import ./rules/calendar { day_at, season_ticks }
 import ./rules/diary { Diary }
 
 with test_tabs
@@ -72,4 +73,75 @@ test "at 1920 by 950 the last morning's cards are whole, with their distances" {
 
 test "at 1280 by 800 the game fills the window's width" {
   expect_game(open_in_window(start, 1280, 800), 1280, 770, margin: 0)
+}
+
+// From this width, the notebook is beside the picture.
+const wide = 1088
+
+type Phase = unbegun | running | guessing | flown
+
+fn open_at(phase: Phase) -> BrowserTab {
+  tab = open_saved(match phase {
+    :unbegun => start
+    :running => routine(until: day_at(16, "15:00"))
+    :guessing => last_morning
+    :flown => Diary { ..last_morning, suspect: :jago, flown: 4 }
+  })
+
+  if phase == :running { tab.click("Resume") }
+  tab
+}
+
+// The game is about 700 high at its smallest, and a short window may have to scroll a little.
+fn most_scrolling(window_height: Int) -> Int {
+  if window_height > 860 { 0 } else { max(700 - window_height, 0) + 40 }
+}
+
+test "as a wide window is resized, the game stays centered and fits its height" {
+  set_time_limit(120s)
+  phase = each<Phase>(:unbegun, :running, :guessing, :flown)
+  tab = open_at(phase)
+
+  // The sizes are drawn here, since a parameter would open a new tab for each of them.
+  var sizes = random.new(Int(phase))
+  for _ in 0..40 {
+    (width, height) = (wide + sizes.below(3000), 240 + sizes.below(1400))
+    tab.resize(width, height)
+    wait(250ms)
+    game = tab.bounding_box(css("main"))
+    expect is_near(game.x + game.width / 2.0, width / 2)
+    expect not tab.overflows_horizontally(css("html"))
+    expect tab.bounding_box(css("html")).height <= F64(height + most_scrolling(height))
+
+    // It isn't made to fit by being small.
+    expect is_near(game.width, width) or game.height >= 0.8 * F64(height)
+  }
+}
+
+// These were measured on the page as it should be. The pairs are on either side of a width at which
+// the layout changes, so a style that stops applying at some sizes shows here.
+test "in each of its layouts, the game's parts are where they belong" {
+  set_time_limit(120s)
+
+  // After the window come the telescope, the cards and the notebook, as x, y, width and height.
+  ((width, height), places) = each(
+    ((360, 740), [(11, 369, 338, 158), (11, 709, 338, 254), (11, 975, 338, 577)]),
+    ((736, 900), [(20, 506, 696, 321), (20, 1010, 696, 191), (20, 1214, 696, 352)]),
+    ((737, 900), [(222, 394, 484, 225), (20, 637, 697, 134), (20, 782, 697, 352)]),
+    ((880, 600), [(264, 435, 584, 270), (20, 726, 840, 113), (20, 850, 840, 395)]),
+    ((881, 600), [(264, 400, 584, 270), (20, 691, 841, 113), (20, 816, 841, 395)]),
+    ((1087, 700), [(324, 459, 728, 336), (20, 819, 1047, 92), (20, 922, 1047, 456)]),
+    ((1088, 700), [(211, 308, 459, 213), (20, 539, 660, 134), (692, 56, 376, 622)]),
+    ((1200, 1900), [(244, 340, 537, 249), (20, 608, 772, 113), (804, 56, 376, 665)]),
+    ((1920, 300), [(627, 308, 459, 213), (436, 539, 660, 134), (1108, 56, 376, 622)]),
+    ((3840, 2100), [(927, 818, 1693, 777), (220, 1640, 2436, 92), (2668, 56, 952, 1675)]),
+  )
+
+  tab = open_in_window(start, width, height)
+  for index, part in [".telescope", ".cards", "aside"] {
+    box = tab.bounding_box(css(part))
+    (x, y, across, down) = places[index]
+    expect is_near(box.x, x) and is_near(box.y, y)
+    expect is_near(box.width, across) and is_near(box.height, down)
+  }
 }
