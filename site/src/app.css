@@ -13,7 +13,7 @@
 
 /* The picture is kept narrow enough for the whole game to fit the window's height. */
 @media (min-width: 68rem) {
-  .page { max-width: max(68rem, (100dvh - 14.5rem) * 1.61 + 27rem); }
+  .game { max-width: max(68rem, (100dvh - 14.5rem) * 1.61 + 27rem); }
   .desk { grid-template-columns: minmax(0, 1fr) max(23.5rem, 28%); }
 }
 
